@@ -1,0 +1,53 @@
+// The state that all connections share: the colony, and the news that each bird has yet to be sent.
+// A change runs on a draft, so if it panics, the state stays as it was and the others carry on.
+import shared_state { SharedState, Table, Tx, Visitor }
+import tasks
+import ./colony { Colony, Name, News }
+
+// A bird that reads too slowly misses news, so that it can't use up the server's memory.
+const max_outbox_size = 64 << 10
+
+const news_added = tasks.Notify.new()
+
+pub shared port Shared = SharedState<Hub>
+
+data Outbox { text: Text = "", is_full: Bool = false }
+
+// The colony is Frozen so that emptying an outbox doesn't copy it.
+pub type Hub { colony: Frozen<Colony>, outboxes: Table<Name, Outbox> = Table() }
+
+fn Hub.visit_tables(edit self, edit visitor: Visitor) { @outboxes.visit(edit visitor) }
+
+pub fn new() -> SharedState<Hub> {
+  shared_state.new(Hub { colony: Frozen.of(Colony()) }, Hub.visit_tables)
+}
+
+fn Hub.deliver(edit self, edit tx: Tx, news: News) {
+  edit outbox = @outboxes.get_or_insert(news.to, Outbox {})
+  if outbox.is_full { return }
+  outbox.is_full = outbox.text.size + news.line.size > max_outbox_size
+  outbox.text.add(if outbox.is_full { "* You missed some news.\n" } else { "* {news.line}\n" })
+  tx.wake_all(news_key(news.to))
+}
+
+// Makes one change to the colony, and delivers the news that it caused.
+pub fn change<R: Owned>(act: pure fn(edit Colony) -> R uses nothing) -> R {
+  shared_state.change(Shared, (hub, tx) => {
+    (outcome, all_news) = hub.colony.edit_value(colony => (act(edit colony), colony.take_news()))
+    for news in all_news { hub.deliver(edit tx, news) }
+    outcome
+  })
+}
+
+// What a connection waits on, to learn that `has_news` may have become true.
+pub fn news_key(name: Name) -> tasks.Notify { news_added.derive_from_text(name) }
+
+pub fn has_news(name: Name) -> Bool { shared_state.read(Shared, hub => hub.outboxes.has(name)) }
+
+pub fn take_news(name: Name) -> Text {
+  shared_state.change(Shared, (hub, _) => {
+    text: Text = hub.outboxes.get(name)?.text else ""
+    hub.outboxes.remove(name)
+    text
+  })
+}

@@ -1,0 +1,100 @@
+// These tests run the real main on a simulated network and clock.
+import tasks
+import server/scenarios { checkpoint, close, send_sigterm, wait, write_bytes }
+
+with scenarios
+
+fn with_server(scenario: fn()) {
+  scenarios.run(main, settings: ["--listen", "127.0.0.1:8090"], scenario)
+}
+
+// Returns what has arrived on a bird's connection, or arrives within a second.
+fn receive(bird: Str) -> Text { write_bytes(bird, "", 1s).bytes().utf8_lossy() }
+
+fn send(bird: Str, line: Str) -> Text { write_bytes(bird, "{line}\n", 1s).bytes().utf8_lossy() }
+
+// Each bird's connection has the bird's name.
+fn join(birds: [Str]) {
+  for bird in birds {
+    expect send(bird, bird).contains("Welcome to the thorn tree, {bird}.")
+  }
+
+  for bird in birds { _ = receive(bird) }
+}
+
+// ## Connections
+
+test "birds hear each other arrive, talk and leave" {
+  with_server(() => {
+    join(["ann"])
+    _ = send("bo", "Bo\r")
+    expect receive("ann") == "* bo lands in the tree.\n"
+    expect send("bo", "who") == "In the tree: ann, bo.\n"
+    expect send("bo", "SAY Good morning") == "You say: Good morning\n"
+    expect receive("ann") == "* bo says: Good morning\n"
+
+    reply = write_bytes("bo", "quit\nwho\n", 1s)
+    expect reply.bytes() == "You fly off.\n" and reply.is_closed()
+    expect receive("ann") == "* bo flies off.\n"
+  })
+}
+
+test "a name is only letters, and is free again once its connection drops" {
+  with_server(() => {
+    join(["ann"])
+    expect send("other", "* ann").ends_with("A name is 1 to 16 letters. What's your name?\n")
+    expect send("other", "ann") == "ann is here already. What's your name?\n"
+    close("ann")
+    wait(1s)
+    expect send("other", "ann").starts_with("Welcome")
+  })
+}
+
+test "of several birds who ask for a name at once, one gets it" {
+  with_server(() => {
+    replies = simulate(only: [], () => tasks.map_index(3, i => send("client-{i}", "ann")))
+    expect replies.count(reply => reply.contains("Welcome")) == 1
+  })
+}
+
+test "a bad line is refused, reaches nobody else, and doesn't end the game" {
+  with_server(() => {
+    join(["ann", "bo"])
+    expect send("ann", "say \u{1b}[2J") == "Send plain text, with no control characters.\n"
+    expect send("ann", "say {"a".repeat(600)}") == "That line is too long.\n"
+    expect send("ann", "dance").starts_with("I don't understand")
+    expect send("ann", "") == ""
+    expect send("ann", "who") == "In the tree: ann, bo.\n"
+    expect receive("bo") == ""
+  })
+}
+
+test "a web page can't post its way into the tree" {
+  with_server(() => {
+    reply = write_bytes("browser", "POST / HTTP/1.1\r\nHost: tree\r\n\r\neve\n", 1s)
+    expect reply.is_closed() and not reply.bytes().contains("Welcome")
+  })
+}
+
+test "a bird that stops reading misses news, and holds nobody up" {
+  with_server(() => {
+    join(["ann", "bo"])
+    for _ in 0..400 {
+      expect send("ann", "say {"a".repeat(500)}").contains("You say")
+    }
+
+    expect (receive("bo") + receive("bo")).contains("* You missed some news.\n")
+    expect send("bo", "who").ends_with("In the tree: ann, bo.\n")
+  })
+}
+
+test "a shutdown says goodbye, and doesn't wait for an idle bird" {
+  with_server(() => {
+    join(["ann"])
+    since = checkpoint()
+    send_sigterm()
+    expect since.exit_codes() == [0]
+    expect checkpoint().at - since.at < 3000
+    expect receive("ann").contains("The server is stopping.")
+  })
+}

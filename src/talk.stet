@@ -1,0 +1,102 @@
+// Handles one connection: it asks for a name, and then answers each line and passes on the news.
+import net
+import rate_limit { Bucket, BucketLimit }
+import tasks
+import server/listener
+import ./colony { Name, max_name_size }
+import ./commands
+import ./hub
+import ./protocol
+
+const max_line_size = 512
+const max_idle_time = 30m
+
+// Lines that come faster than this wait their turn, so that one bird can't crowd out the others.
+const pace = BucketLimit { n: 10, per: 1s, burst: 100 }
+
+pub const options: listener.Options = listener.Options {
+  max_connections: 200,
+  memory_per_connection: 128 << 10,
+  shutdown_timeout: 4s,
+  limits: tasks.Limits { cpu: :per_slice(10s), memory: 32 << 20 },
+}
+
+// However the connection ends, even in a panic, its Member is dropped and the bird leaves.
+unique type Member { name: Name } cleanup leave(name)
+
+fn leave(name: Name) {
+  hub.change(colony => colony.leave(name))
+  _ = hub.take_news(name)
+}
+
+pub fn handle_connection(edit connection: listener.Connection) {
+  connection.send("The Weaverbird Colony. What's your name?\n")
+  member = join(edit connection)
+  connection.send("Welcome to the thorn tree, {member.name}.\n")
+  connection.idle_timeout = max_idle_time
+
+  var turns = Bucket.full(pace, Clock.monotonic())
+  loop {
+    line = next_line(edit connection, member.name) catch :too_long {
+      connection.skip_line()
+      connection.send("That line is too long.\n")
+      continue
+    }
+
+    wait_for_turn(edit connection, edit turns)
+    text = protocol.printable(line) else {
+      connection.send("Send plain text, with no control characters.\n")
+      continue
+    }
+
+    if text.is_empty() { continue }
+    command = protocol.parse(text) catch e {
+      connection.send("{e.reason}\n")
+      continue
+    }
+
+    reply = hub.change(colony => commands.run(edit colony, member.name, command))
+    connection.send("{reply}\n")
+    if command is :quit { return }
+  }
+}
+
+fn join(edit connection: listener.Connection) -> Member {
+  loop {
+    connection.mark_idle()
+    name = Name.of(connection.read_line(max_line_size).utf8_lossy().trim().lower_ascii()) else {
+      connection.send("A name is 1 to {max_name_size} letters. What's your name?\n")
+      continue
+    }
+
+    if hub.change(colony => colony.join(name)) { return Member { name } }
+    connection.send("{name} is here already. What's your name?\n")
+  }
+}
+
+// Sends the bird its news until a line arrives.
+fn next_line(edit connection: listener.Connection, name: Name) -> List<u8> {
+  loop {
+    connection.send(hub.take_news(name))
+    connection.mark_idle()
+    return connection.read_line_or(max_line_size, hub.news_key(name), () => hub.has_news(name))
+      else continue
+  }
+}
+
+fn wait_for_turn(edit connection: listener.Connection, edit turns: Bucket) {
+  while turns.try_take(pace, Clock.monotonic()) is :wait(delay) {
+    connection.flush()
+    if tasks.sleep(delay) is not :woke { fail listener.EndReason.aborted }
+  }
+}
+
+pub fn send_goodbye(socket: net.Conn, reason: listener.EndReason) {
+  match reason {
+    :full => _ = Net.write(socket, "The tree is full of birds. Try again later.\n")
+    :idle => _ = Net.write(socket, "You've been still for so long that you doze off.\n")
+    :draining => _ = Net.write(socket, "Night falls on the colony. The server is stopping.\n")
+    :too_long => _ = Net.write(socket, "That line is too long.\n")
+    :stopped(_) | :closed | :aborted => {}
+  }
+}
