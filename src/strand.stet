@@ -1,0 +1,31 @@
+// A blade of grass that has been woven. A strand never changes: it stays as it is, or it falls.
+import ./tree { Square, Twig }
+
+pub type StrandId = Int
+
+// How a strand passes through a square.
+pub type Course = across | upright | bent
+
+// A strand's passage through one square of open air. At a crossing the higher stitch is on top, so
+// neither strand has to change when the other comes or goes.
+pub data Stitch { square: Square, course: Course, height: Int }
+
+// Two stitches may share a square only as a crossing: at right angles, with one of them on top.
+pub fn Stitch.crosses(self, other: Stitch) -> Bool {
+  @course is not :bent
+    and other.course is not :bent
+    and @course != other.course
+    and @height != other.height
+}
+
+pub data Strand {
+  id: StrandId,
+  weaver: Text,
+  tail: Twig?,             // the twig that its first end is wrapped around
+  stitches: List<Stitch>,  // from tail to tip
+  tip: Twig?,              // the twig that its other end is wrapped around
+}
+
+pub fn Strand.wraps(self) -> Int {
+  (if @tail is none { 0 } else { 1 }) + (if @tip is none { 0 } else { 1 })
+}
