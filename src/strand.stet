@@ -6,6 +6,8 @@ pub type StrandId = Int
 // How a strand passes through a square.
 pub type Course = across | upright | bent
 
+pub type Side = over | under
+
 // A strand's passage through one square of open air. At a crossing the higher stitch is on top, so
 // neither strand has to change when the other comes or goes.
 pub data Stitch { square: Square, course: Course, height: Int }

@@ -1,12 +1,10 @@
 // The grass that hangs in the tree, and what holds it up. `Weave.add` is the only way in, so when
 // some strands go, the rest are hung again from the twigs outward.
-import ./strand { Stitch, Strand, StrandId }
+import ./strand { Side, Stitch, Strand, StrandId }
 import ./tree { Square }
 
 pub const grip_of_wrap = 2
 pub const grip_to_stay = 2
-
-type Side = over | under
 
 pub type Weave {
   pub readonly strands: List<Strand> = [],  // each is held up by those before it

@@ -1,0 +1,158 @@
+// The blade in a bird's beak, which is threaded one square at a time. It holds nothing up until
+// it's let go, and becomes a strand.
+import ./strand { Course, Side, Stitch, Strand, StrandId }
+import ./tree { Direction, Square, Twig }
+import ./weave { Weave }
+
+pub const green_length = 24
+
+pub type Blade {
+  length: Int,  // in squares of open air
+  pub readonly tail: Twig? = none,
+  pub readonly stitches: List<Stitch> = [],
+}
+
+// Why a step can't be taken.
+pub type Snag =
+  | not_started
+  | already_started
+  | used_up
+  | edge
+  | twig(Square)
+  | own_blade(Square)
+  | neighbors_blade(Square)
+  | not_empty(Square)
+  | must_choose(Square)
+  | nothing_to_cross(Square)
+  | no_room(Square)
+  | bend_on_crossing(Square)
+  | no_heading
+  | no_twig
+  | several_twigs
+  | nothing_to_wrap
+
+pub fn Blade.green() -> Blade { Blade { length: green_length } }
+
+pub fn Blade.squares_left(self) -> Int { @length - @stitches.size }
+
+// Where the end in the beak has got to. It's none until the blade is started.
+pub fn Blade.tip(self) -> Square? {
+  if @stitches.last() is some(stitch) { stitch.square } else { @tail }
+}
+
+// The direction of the last step.
+pub fn Blade.heading(self) -> Direction? {
+  last = try @stitches.last()
+  previous: Square = if @stitches.size > 1 {
+    @stitches[@stitches.size - 2].square
+  } else {
+    try @tail
+  }
+
+  previous.direction_to(last.square)
+}
+
+table course_toward(direction: Direction) -> Course {
+  :up or :down    => :upright
+  :left or :right => :across
+}
+
+// Wraps the tail around a twig, or leaves it loose on an empty square. `held`, here and below, is
+// the squares of the other birds' blades.
+pub fn Blade.start(edit self, square: Square, weave: Weave, held: Set<Square>) {
+  if @tip() is not none { fail Snag.already_started }
+  if Twig.of(square) is some(twig) {
+    @tail = twig
+    return
+  }
+
+  if held.has(square) { fail Snag.neighbors_blade(square) }
+  if not weave.stitches_at(square).is_empty() { fail Snag.not_empty(square) }
+  @stitches.push(Stitch { square, course: :across, height: 0 })  // The first step sets its course.
+}
+
+// Moves the tip one square. `side` has to be given exactly when there's a strand to cross.
+pub fn Blade.thread(edit self, direction: Direction, side: Side?, weave: Weave, held: Set<Square>) {
+  // **The weaver chooses** which strand is on top.
+  claim if succeeds {
+    @stitches.last() is some(mine)
+      and not held.has(mine.square)
+      and every theirs in weave.stitches_at(mine.square) {
+        mine.crosses(theirs)
+          and (side == :over) == (mine.height > theirs.height)
+          and (side == :under) == (mine.height < theirs.height)
+      }
+  }
+
+  claim if fails { self == old self }
+
+  tip = @tip() else fail Snag.not_started
+  square = tip.next(direction) else fail Snag.edge
+  if square.is_twig() { fail Snag.twig(square) }
+  if @squares_left() <= 0 { fail Snag.used_up }
+  if @stitches.any(stitch => stitch.square == square) { fail Snag.own_blade(square) }
+  if held.has(square) { fail Snag.neighbors_blade(square) }
+
+  stitch = stitch_at(square, course_toward(direction), side, weave)
+  @turn(direction, weave)
+  @stitches.push(stitch)
+}
+
+fn stitch_at(square: Square, course: Course, side: Side?, weave: Weave) -> Stitch {
+  match weave.stitches_at(square) {
+    [] => {
+      if side is not none { fail Snag.nothing_to_cross(square) }
+      Stitch { square, course, height: 0 }
+    }
+    [other] if other.course is not :bent and other.course != course => {
+      chosen = side else fail Snag.must_choose(square)
+      Stitch { square, course, height: other.height + if chosen is :over { 1 } else { -1 } }
+    }
+    else => fail Snag.no_room(square)
+  }
+}
+
+// Shapes the last stitch so that it leaves in this direction.
+fn Blade.turn(edit self, direction: Direction, weave: Weave) {
+  is_bend = @heading() is some(heading) and heading != direction
+  if @stitches.is_empty() { return }
+
+  edit last = @stitches[@stitches.size - 1]
+  if is_bend and not weave.stitches_at(last.square).is_empty() {
+    fail Snag.bend_on_crossing(last.square)
+  }
+
+  last.course = if is_bend { :bent } else { course_toward(direction) }
+}
+
+// Turns the tip to a twig beside it, and returns that twig for `into_strand`. With no direction,
+// it's the twig ahead, or else the only one in reach.
+pub fn Blade.reach_twig(edit self, direction: Direction?, weave: Weave) -> Twig {
+  tip = @tip() else fail Snag.not_started
+  if @stitches.is_empty() { fail Snag.nothing_to_wrap }
+
+  var twigs = List<(Direction, Twig)>()
+  for way in Direction.all {
+    if way.opposite() == @heading() or (direction is some(asked) and asked != way) { continue }
+    if tip.next(way) is some(square) and Twig.of(square) is some(twig) { twigs.push((way, twig)) }
+  }
+
+  if twigs.any(((way, _)) => way == @heading()) { twigs.retain(((way, _)) => way == @heading()) }
+  if twigs.size > 1 { fail Snag.several_twigs }
+  (way, twig) = twigs.first() else fail Snag.no_twig
+  @turn(way, weave)
+  twig
+}
+
+// Draws the tip back by one square, and at last off the tree.
+pub fn Blade.back(edit self) {
+  if @tip() is none { fail Snag.not_started }
+  if @stitches.pop() is none { @tail = none }
+  if @heading() is some(heading) {
+    @stitches[@stitches.size - 1].course = course_toward(heading)
+  }
+}
+
+pub fn Blade.into_strand(self, id: StrandId, weaver: Str, tip: Twig?) -> Strand {
+  Strand { id, weaver, tail: @tail, stitches: @stitches, tip }
+}
