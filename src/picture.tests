@@ -1,0 +1,39 @@
+import ./cloth { plain_weave }
+import ./weave { Weave }
+
+fn sample() -> Picture {
+  var picture = Picture(), blade = Blade.green()
+  for strand in plain_weave([:loose; 4]).strands() { picture.add_strand(strand, :green) }
+
+  blade.start(Square { row: 1, column: 8 }, Weave(), Set())
+  for way in [Direction.down, :down, :right, :right, :up, :right] {
+    blade.thread(way, none, Weave(), Set())
+  }
+
+  picture.add_blade(blade)
+  picture
+}
+
+test "a close-up shows which strand is on top, and the tip of a blade" {
+  expect sample().close_up(View.around(Square { row: 0, column: 0 })).lines()[..8].join("\n") == """
+       1   2   3   4   5   6   7   8   9  10  11  12  13  14  15  16  17
+    a  .   .   .   #   .   .   .   .   .   #   .   .   .   .   #   .   .
+                   #                       #                   #
+    b  ################################@################################
+                                       !                               #
+    c  .   .   ----|-------|   .   .   !   .   /==(=)  .   .   .   .   #
+               |   |   |   |           !       !                       #
+    d  .   .   |-------|----   .   .   \\=======/   .   .   .   .   .   ##
+    """
+}
+
+test "the whole tree fits a terminal" {
+  lines = sample().whole().lines().map(line => "{line}")
+  expect lines.size == 22 and lines.all(line => line.size < 80)
+  expect lines[4].starts_with("c  . . --|---| . . ! . /== . . . . # . . #")
+}
+
+test "a close-up holds the square that it's around, even at the edge" (middle: Square) {
+  expect View.around(middle).has(middle)
+  expect sample().close_up(View.around(middle)).lines().size == 18
+}
