@@ -29,7 +29,7 @@ pub type Snag =
   | no_heading
   | no_twig
   | several_twigs
-  | nothing_to_wrap
+  | not_threaded
 
 pub fn Blade.green() -> Blade { Blade { length: green_length } }
 
@@ -50,6 +50,17 @@ pub fn Blade.heading(self) -> Direction? {
   }
 
   previous.direction_to(last.square)
+}
+
+pub fn Blade.straight_on(self) -> Direction {
+  if @tip() is none { fail Snag.not_started }
+  @heading() else fail Snag.no_heading
+}
+
+// A strand has at least one square of open air.
+pub fn Blade.check_is_threaded(self) {
+  if @tip() is none { fail Snag.not_started }
+  if @stitches.is_empty() { fail Snag.not_threaded }
 }
 
 table course_toward(direction: Direction) -> Course {
@@ -128,8 +139,8 @@ fn Blade.turn(edit self, direction: Direction, weave: Weave) {
 // Turns the tip to a twig beside it, and returns that twig for `into_strand`. With no direction,
 // it's the twig ahead, or else the only one in reach.
 pub fn Blade.reach_twig(edit self, direction: Direction?, weave: Weave) -> Twig {
-  tip = @tip() else fail Snag.not_started
-  if @stitches.is_empty() { fail Snag.nothing_to_wrap }
+  @check_is_threaded()
+  tip = @stitches[@stitches.size - 1].square
 
   var twigs = List<(Direction, Twig)>()
   for way in Direction.all {

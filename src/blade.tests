@@ -61,7 +61,7 @@ test "a wrap goes to the twig ahead, or the only one, and never straight back" {
 
   var hanging = started("b10", [:down]), tail_only = started("b10")
   expect hanging.reach_twig(each(none, Direction.up), warps()) fails :no_twig
-  expect tail_only.reach_twig(none, warps()) fails :nothing_to_wrap
+  expect tail_only.reach_twig(none, warps()) fails :not_threaded
 }
 
 test "going back undoes each step" (directions: List<Direction>) {

@@ -1,5 +1,10 @@
 // The game's state. Nothing here waits or reads a clock. What other birds should hear is left in
 // `news`, for the hub to deliver.
+import ./blade { Blade }
+import ./picture { View }
+import ./strand { Side, Strand, StrandId, numbers }
+import ./tree { Direction, Square, Twig }
+import ./weave { Weave, grip_to_stay }
 
 pub type Name = Text where is_name(it)
 
@@ -12,15 +17,33 @@ fn is_name(text: Str) -> Bool {
 
 pub data News { to: Name, line: Text }
 
-pub data Bird {}
+const first_perch = Square { row: 4, column: 8 }
 
-pub type Colony { pub readonly birds: Map<Name, Bird> = Map(), news: List<News> = [] }
+pub data Bird {
+  perch: Square = first_perch,
+  view: View = View.around(first_perch),
+  blade: Blade? = none,
+}
+
+pub type Refusal = no_blade | beak_is_full
+
+pub type Colony {
+  pub readonly birds: Map<Name, Bird> = Map(),
+  pub readonly weave: Weave = Weave(),
+  last_id: StrandId = 0,
+  news: List<News> = [],
+}
 
 pub fn Colony.new() -> Colony { Colony {} }
 
 // ## News
 
 pub fn Colony.take_news(edit self) -> List<News> { replace(edit @news, []) }
+
+// Does nothing if that bird is away.
+fn Colony.tell(edit self, name: Str, line: Str) {
+  if Name.of(name) is some(to) and @birds.has(to) { @news.push(News { to, line }) }
+}
 
 pub fn Colony.tell_others(edit self, name: Name, line: Str) {
   for other in @birds.keys() {
@@ -38,7 +61,113 @@ pub fn Colony.join(edit self, name: Name) -> Bool {
   true
 }
 
+// The blade in its beak goes with it, and its strands stay.
 pub fn Colony.leave(edit self, name: Name) {
   @birds.swap_remove(name)
   @tell_others(name, "{name} flies off.")
+}
+
+pub fn Colony.bird(self, name: Name) -> read Bird {
+  @birds.get(name) else panic("only a bird that has joined can act")
+}
+
+fn Colony.bird_to_edit(edit self, name: Name) -> edit Bird {
+  edit bird = @birds.get(name) else panic("only a bird that has joined can act")
+  bird
+}
+
+pub fn Colony.fly(edit self, name: Name, to: Square) {
+  edit bird = @bird_to_edit(name)
+  bird.perch = to
+  bird.view = View.around(to)
+}
+
+// ## Weaving
+
+pub fn Colony.fetch(edit self, name: Name, blade: Blade) {
+  edit bird = @bird_to_edit(name)
+  if bird.blade?.tip() is not none { fail Refusal.beak_is_full }
+  bird.blade = blade
+}
+
+pub fn Colony.drop(edit self, name: Name) {
+  if @bird_to_edit(name).blade.take() is none { fail Refusal.no_blade }
+}
+
+fn Colony.blade_of(self, name: Name) -> Blade { @bird(name).blade else fail Refusal.no_blade }
+
+// The bird follows the tip of its blade. Its view stays still for as long as it can.
+fn Colony.keep_blade(edit self, name: Name, blade: Blade) {
+  edit bird = @bird_to_edit(name)
+  bird.blade = blade
+  bird.perch = blade.tip() else return
+  if Direction.all.any(way => bird.perch.next(way) is some(next) and not bird.view.has(next)) {
+    bird.view = View.around(bird.perch)
+  }
+}
+
+fn Colony.held_by_others(self, name: Name) -> Set<Square> {
+  var held = Set<Square>()
+  for other, bird in @birds {
+    if other != name and bird.blade is some(blade) {
+      for stitch in blade.stitches { held.add(stitch.square) }
+    }
+  }
+
+  held
+}
+
+pub fn Colony.start(edit self, name: Name, square: Square) {
+  var blade = @blade_of(name)
+  blade.start(square, @weave, @held_by_others(name))
+  @keep_blade(name, blade)
+}
+
+// With no direction, the blade goes straight on.
+pub fn Colony.thread(edit self, name: Name, direction: Direction?, side: Side?) {
+  var blade = @blade_of(name)
+  blade.thread(direction else blade.straight_on(), side, @weave, @held_by_others(name))
+  @keep_blade(name, blade)
+}
+
+pub fn Colony.back(edit self, name: Name) {
+  var blade = @blade_of(name)
+  blade.back()
+  @keep_blade(name, blade)
+}
+
+// What became of a blade that was let go.
+pub data Release { strand: Strand, grip: Int, stays: Bool }
+
+pub fn Colony.wrap(edit self, name: Name, direction: Direction?) -> Release {
+  var blade = @blade_of(name)
+  twig = blade.reach_twig(direction, @weave)
+  @release(name, blade, twig)
+}
+
+pub fn Colony.let_go(edit self, name: Name) -> Release {
+  blade = @blade_of(name)
+  blade.check_is_threaded()
+  @release(name, blade, none)
+}
+
+fn Colony.release(edit self, name: Name, blade: Blade, tip: Twig?) -> Release {
+  @bird_to_edit(name).blade = none
+  strand = blade.into_strand(@last_id + 1, name, tip)
+  grip = @weave.grip(strand)
+  if grip < grip_to_stay { return Release { strand, grip, stays: false } }
+
+  crossed = @weave.strands.filter(other => other.meets(strand))
+  if not @weave.add(strand) {
+    panic("nothing can be woven into the squares of a held blade")
+  }
+
+  @last_id = strand.id
+  for weaver, theirs in crossed.group_by(other => other.weaver) {
+    if weaver != name {
+      @tell(weaver, "{name} weaves strand {strand.id} through your {numbers(theirs)}.")
+    }
+  }
+
+  Release { strand, grip, stays: true }
 }

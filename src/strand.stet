@@ -31,3 +31,15 @@ pub data Strand {
 pub fn Strand.wraps(self) -> Int {
   (if @tail is none { 0 } else { 1 }) + (if @tip is none { 0 } else { 1 })
 }
+
+pub fn Strand.has(self, square: Square) -> Bool { @stitches.any(stitch => stitch.square == square) }
+
+pub fn Strand.meets(self, other: Strand) -> Bool {
+  @stitches.any(stitch => other.has(stitch.square))
+}
+
+// Returns "strand 3", or "strands 3, 5".
+pub fn numbers(strands: [Strand]) -> Text {
+  ids = strands.map(strand => strand.id).sorted().map(id => "{id}")
+  "{if ids.size == 1 { "strand" } else { "strands" }} {ids.join(", ")}"
+}

@@ -1,0 +1,66 @@
+fn at(name: Str) -> Square { Square.parse(name) else panic("no such square") }
+
+fn Colony.begin(edit self, name: Name, square: Str, ways: [Direction]) {
+  @fetch(name, Blade.green())
+  @start(name, at(square))
+  for way in ways { @thread(name, way, none) }
+}
+
+// Ann's strands 1 to 3 hang from b3, b4 and b5, and bo has an empty beak.
+fn with_warps() -> Colony {
+  var colony = Colony()
+  expect colony.join("ann") and colony.join("bo")
+  for twig in ["b3", "b4", "b5"] {
+    colony.begin("ann", twig, [:down, :down, :down])
+    expect colony.let_go("ann").stays
+  }
+
+  _ = colony.take_news()
+  colony
+}
+
+fn Colony.weave_across(edit self, name: Name, from: Str, sides: [Side]) -> Release {
+  @begin(name, from, [])
+  for side in sides { @thread(name, :right, side) }
+  @let_go(name)
+}
+
+test "a neighbor can anchor to my work, and I hear of it" {
+  var colony = with_warps()
+  release = colony.weave_across("bo", "d2", [:over, :under, :over])
+  expect release.stays and release.grip == 2 and colony.weave.has(4)
+  expect colony.take_news()
+    == [News { to: "ann", line: "bo weaves strand 4 through your strands 1, 2, 3." }]
+}
+
+test "a careless blade falls when it's let go" {
+  var colony = with_warps()
+  expect not colony.weave_across("bo", "d2", [:over, :over, :under]).stays
+  expect colony.weave.strands.size == 3 and colony.bird("bo").blade is none
+}
+
+test "nobody weaves through the blade in my beak, until I leave" {
+  var colony = with_warps()
+  colony.begin("ann", "b10", [:down, :down])
+  colony.begin("bo", "d9", [])
+  expect colony.thread("bo", :right, each(none, Side.over)) fails blade.Snag.neighbors_blade(_)
+
+  colony.leave("ann")
+  colony.thread("bo", :right, none)
+  expect colony.weave.strands.size == 3
+}
+
+test "a bird has one blade at a time" {
+  var colony = with_warps()
+  expect colony.start("bo", at("d9")) fails Refusal.no_blade
+  colony.begin("bo", "d9", [])
+  expect colony.fetch("bo", Blade.green()) fails Refusal.beak_is_full
+  colony.drop("bo")
+  colony.fetch("bo", Blade.green())
+}
+
+test "a bird's view follows its blade" {
+  var colony = with_warps()
+  colony.begin("bo", "s1", List.filled(5, Direction.right))
+  expect colony.bird("bo").perch == at("s6") and colony.bird("bo").view.has(at("t7"))
+}
