@@ -1,6 +1,6 @@
 // Draws the tree in ASCII, whole or close up.
 import ./blade { Blade }
-import ./strand { Stitch, Strand }
+import ./strand { Stitch, Strand, path_of }
 import ./tree { Direction, Row, Square, Twig, columns, row_letter, rows }
 
 // A close-up reaches this many squares to each side of its middle.
@@ -81,7 +81,7 @@ fn Picture.paint(self, step_x: Int, step_y: Int) -> Canvas {
 
   var middles = List<(Stitch, u8)>()
   for line in @lines {
-    path = line.path()
+    path = path_of(line.tail, line.stitches, line.tip)
     for at in 1..path.size {
       canvas.link(path[at - 1], path[at], line.ink.across, line.ink.upright)
     }
@@ -107,13 +107,6 @@ fn Picture.paint(self, step_x: Int, step_y: Int) -> Canvas {
   }
 
   canvas
-}
-
-fn Line.path(self) -> List<Square> {
-  var path = @stitches.map(stitch => stitch.square)
-  if @tail is some(twig) { path.insert(0, twig) }
-  if @tip is some(twig) { path.push(twig) }
-  path
 }
 
 // The character for a stitch, whose square is `path[at]`.

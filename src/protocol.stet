@@ -1,6 +1,26 @@
 // Turns a player's line into a command.
+import ./strand { Side }
+import ./tree { Direction, Square, columns }
 
-pub type Command = who | say(Text) | quit
+pub type Command =
+  | steps(List<Step>)
+  | look(Square?)
+  | tree
+  | strands
+  | who
+  | say(Text)
+  | help
+  | quit
+
+// One line can hold any number of these.
+pub type Step =
+  | fetch
+  | start(Square)
+  | thread(Direction?, Side?)
+  | back
+  | wrap(Direction?)
+  | done
+  | drop
 
 // What a player is told about a line that isn't a command.
 pub data BadLine { reason: Text }
@@ -18,9 +38,69 @@ pub fn printable(line: [u8]) -> Str? {
 pub fn parse(line: Str) -> Command {
   words = line.lower_ascii()
   match words.words().list() {
+    ["look"] => :look(none)
+    ["look", square] => :look(parse_square(square))
+    ["tree"] => :tree
+    ["strands"] => :strands
+    ["help", ..] => :help
     ["who"] => :who
     ["say", _, ..] => :say(line["say".size..].trim())
     ["quit"] => :quit
-    else => fail BadLine { reason: "I don't understand that." }
+    else => :steps(parse_steps(words.words().list()))
   }
+}
+
+fn parse_steps(words: [Str]) -> List<Step> {
+  var steps = List<Step>(), at = 0
+  while at < words.size {
+    (next, used) = parse_step(words[at], words.get(at + 1) else "")
+    steps.append(next)
+    at += used
+  }
+
+  steps
+}
+
+// Returns the steps that `word` stands for, and how many words they take. `next` is "" at the end.
+fn parse_step(word: Str, next: Str) -> (List<Step>, Int) {
+  if parse_direction(word) is some(direction) {
+    if parse_side(next) is some(side) { return ([:thread(direction, side)], 2) }
+    return repeated(:thread(direction, none), next)
+  }
+
+  if parse_side(word) is some(side) { return ([:thread(none, side)], 1) }
+  match word {
+    "fetch" => ([:fetch], 1)
+    "start" => ([:start(parse_square(next))], 2)
+    "back" => repeated(:back, next)
+    "wrap" => if parse_direction(next) is some(way) {
+      ([:wrap(way)], 2)
+    } else {
+      ([:wrap(none)], 1)
+    }
+    "done" => ([:done], 1)
+    "drop" => ([:drop], 1)
+    else => fail BadLine { reason: "I don't understand `{word}` there. Try `help`." }
+  }
+}
+
+fn repeated(step: Step, next: Str) -> (List<Step>, Int) {
+  if not (next.get(0) is some(first) and first.is_digit()) { return ([step], 1) }
+  if next.to_int() is some(count) and 1 <= count <= columns { return (List.filled(count, step), 2) }
+  fail BadLine { reason: "A count is from 1 to {columns}." }
+}
+
+fn parse_square(word: Str) -> Square {
+  Square.parse(word)
+    else fail BadLine { reason: "Name a square by row and column, from a1 to t36." }
+}
+
+fn parse_direction(word: Str) -> Direction? {
+  Direction.all.first_where(direction => word == direction.name or word == direction.letter)
+}
+
+table parse_side(word: Str) -> Side? {
+  "over" or "o"  => :over
+  "under" or "u" => :under
+  else           => none
 }

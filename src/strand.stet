@@ -38,6 +38,14 @@ pub fn Strand.meets(self, other: Strand) -> Bool {
   @stitches.any(stitch => other.has(stitch.square))
 }
 
+// The squares from one end to the other, with the twigs.
+pub fn path_of(tail: Twig?, stitches: [Stitch], tip: Twig?) -> List<Square> {
+  var path = stitches.map(stitch => stitch.square)
+  if tail is some(twig) { path.insert(0, twig) }
+  if tip is some(twig) { path.push(twig) }
+  path
+}
+
 // Returns "strand 3", or "strands 3, 5".
 pub fn numbers(strands: [Strand]) -> Text {
   ids = strands.map(strand => strand.id).sorted().map(id => "{id}")

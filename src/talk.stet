@@ -5,6 +5,7 @@ import tasks
 import server/listener
 import ./colony { Name, max_name_size }
 import ./commands
+import ./help
 import ./hub
 import ./protocol
 
@@ -32,7 +33,7 @@ fn leave(name: Name) {
 pub fn handle_connection(edit connection: listener.Connection) {
   connection.send("The Weaverbird Colony. What's your name?\n")
   member = join(edit connection)
-  connection.send("Welcome to the thorn tree, {member.name}.\n")
+  connection.send("Welcome to the thorn tree, {member.name}.\n{help.welcome}\n")
   connection.idle_timeout = max_idle_time
 
   var turns = Bucket.full(pace, Clock.monotonic())

@@ -3,7 +3,7 @@
 import ./strand { Side, Stitch, Strand, StrandId }
 import ./tree { Square }
 
-pub const grip_of_wrap = 2
+const grip_of_wrap = 2
 pub const grip_to_stay = 2
 
 pub type Weave {

@@ -1,0 +1,29 @@
+// What a player is told about how to play.
+
+pub const welcome = """
+  To hang your first ring, type these two lines. `help` has the rest.
+    fetch start b4
+    down 5 right 6 up 4 wrap
+  """
+
+pub const commands = """
+  WEAVING   Several of these can share a line.
+    fetch               pluck a green blade
+    start b4            wrap its tail round a twig, or lay it on an empty square
+    up down left right  thread one square, or several: down 3    (short: n s w e)
+    over, under         cross the strand ahead, or turn to it: left over   (o u)
+    back, back 3        draw the tip back
+    wrap, wrap up       wrap the tip round a twig beside it, and let go
+    done, drop          let go with the tip loose, or throw the blade away
+  LOOKING
+    look, look k12      a close-up of where you are, or of another square
+    tree                the whole tree
+    strands             the strands near you, and their grip
+  COMPANY
+    who, say WORDS, quit
+
+  GRIP   A strand gets 2 for each wrapped end, and 1 for each change between over
+  and under. It needs 2 to stay up, from twigs or from strands that are up without
+  it. Blades cross at right angles, and can't bend on a crossing.
+  KEY    # twig   @ wrap   - | green   = ! in a beak
+  """

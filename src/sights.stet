@@ -1,0 +1,44 @@
+// What a bird sees.
+import ./colony { Colony, Name }
+import ./picture { Picture }
+import ./strand { Strand, path_of }
+import ./weave { grip_to_stay }
+
+fn picture_of(colony: Colony) -> Picture {
+  var picture = Picture()
+  for strand in colony.weave.strands { picture.add_strand(strand, :green) }
+  for _, bird in colony.birds {
+    if bird.blade is some(blade) { picture.add_blade(blade) }
+  }
+
+  picture
+}
+
+pub fn whole_tree(colony: Colony) -> Text { picture_of(colony).whole() }
+
+pub fn close_up(colony: Colony, name: Name) -> Text {
+  picture_of(colony).close_up(colony.bird(name).view)
+}
+
+// Returns none if the beak is empty.
+pub fn beak(colony: Colony, name: Name) -> Text? {
+  blade = try colony.bird(name).blade
+  left = "In your beak: {blade.squares_left().with_noun("square", "squares")} of grass"
+  tip = blade.tip() else return "{left}. Choose where to `start`."
+  grip = colony.weave.grip(blade.into_strand(0, name, none))
+  "{left}. Tip at {tip}, grip {grip}{if grip < grip_to_stay { ": too loose to let go" } else { "" }}."
+}
+
+pub fn strands_near(colony: Colony, name: Name) -> Text {
+  view = colony.bird(name).view
+  near =
+    colony.weave.strands.filter(strand => strand.stitches.any(stitch => view.has(stitch.square)))
+  if near.is_empty() { return "There's no grass near you." }
+  near.sorted_by(strand => strand.id).map(strand => describe(colony, strand)).join("\n")
+}
+
+fn describe(colony: Colony, strand: Strand) -> Text {
+  path = path_of(strand.tail, strand.stitches, strand.tip)
+  "Strand {strand.id}: {strand.weaver}'s, {path[0]} to {path[path.size - 1]}, "
+    + "grip {colony.weave.grip(strand)}."
+}

@@ -1,0 +1,83 @@
+// Carries out a line of weaving steps, and words the reply.
+import ./blade { Blade, Snag }
+import ./colony { Colony, Name, Refusal, Release }
+import ./protocol { Step }
+import ./sights
+import ./weave { grip_to_stay }
+
+// Stops at the first step that's refused, and keeps those before it.
+pub fn run(edit colony: Colony, name: Name, steps: [Step]) -> Text {
+  var lines = List<Text>(), has_changed_tree = false
+  for step in steps {
+    remark = take_step(edit colony, name, step) catch e {
+      lines.push(match e {
+        Snag(snag) => explain_snag(snag)
+        Refusal(refusal) => explain_refusal(refusal)
+      })
+
+      break
+    }
+
+    if remark is some(line) { lines.push(line) }
+    if step is not :fetch { has_changed_tree = true }
+  }
+
+  // What happened goes below the picture, where it can't scroll away.
+  if has_changed_tree { lines.insert(0, sights.close_up(colony, name)) }
+  if sights.beak(colony, name) is some(line) { lines.push(line) }
+  lines.join("\n")
+}
+
+fn take_step(edit colony: Colony, name: Name, step: Step) -> Text? {
+  match step {
+    :fetch => {
+      colony.fetch(name, Blade.green())
+      return "You tear a green blade from the tussocks below."
+    }
+    :start(square) => colony.start(name, square)
+    :thread(direction, side) => colony.thread(name, direction, side)
+    :back => colony.back(name)
+    :wrap(direction) => return describe(colony.wrap(name, direction))
+    :done => return describe(colony.let_go(name))
+    :drop => {
+      colony.drop(name)
+      return "The blade flutters to the ground."
+    }
+  }
+
+  none
+}
+
+fn describe(release: Release) -> Text {
+  Release { strand, grip, stays } = release
+  act = if strand.tip is some(twig) { "You wrap the tip round {twig}" } else { "You let go" }
+  if stays { return "{act}. Strand {strand.id} holds, with grip {grip}." }
+  "{act}, and the blade slides out and falls. It had grip {grip}, and needed {grip_to_stay}."
+}
+
+table explain_refusal(refusal: Refusal) -> Text {
+  :no_blade     => "Your beak is empty, so `fetch` a blade."
+  :beak_is_full => "You're still weaving a blade. End it with `wrap`, `done` or `drop`."
+}
+
+fn explain_snag(snag: Snag) -> Text {
+  match snag {
+    :not_started => "The blade isn't in the tree yet. Try `start` and a square."
+    :already_started => "This blade is already started."
+    :used_up => "The blade reaches no further."
+    :edge => "That's beyond the tree."
+    :twig(square) => "There's a twig at {square}. You can `wrap` round it, but not pass it."
+    :own_blade(square) => "A blade can't cross itself, as it would at {square}."
+    :neighbors_blade(square) => "A neighbor is still weaving at {square}."
+    :not_empty(square) => "There's grass at {square}. Start on a twig or an empty square."
+    :must_choose(square) => "A strand crosses your way at {square}. Go `over` or `under`?"
+    :nothing_to_cross(square) => "There's nothing to cross at {square}."
+    :no_room(square) =>
+      "There's no way through {square}. Cross one straight strand, at right angles."
+    :bend_on_crossing(square) => "A blade can't bend on the crossing at {square}."
+    :no_heading => "Say which way, as in `right over`."
+    :no_twig => "There's no twig there to wrap."
+    :several_twigs => "Say which twig, as in `wrap up`."
+    :not_threaded => "Thread the blade at least one square first."
+  }
+}
