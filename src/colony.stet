@@ -23,9 +23,13 @@ pub data Bird {
   perch: Square = first_perch,
   view: View = View.around(first_perch),
   blade: Blade? = none,
+  shown: Fall? = none,  // the latest pull that this bird was shown
 }
 
-pub type Refusal = no_blade | beak_is_full
+// What pulling a strand would bring down with it.
+pub data Fall { pulled: StrandId, others: List<Strand> }
+
+pub type Refusal = no_blade | beak_is_full | no_such_strand | guarded_by(Text)
 
 pub type Colony {
   pub readonly birds: Map<Name, Bird> = Map(),
@@ -43,6 +47,13 @@ pub fn Colony.take_news(edit self) -> List<News> { replace(edit @news, []) }
 // Does nothing if that bird is away.
 fn Colony.tell(edit self, name: Str, line: Str) {
   if Name.of(name) is some(to) and @birds.has(to) { @news.push(News { to, line }) }
+}
+
+// Tells each weaver which of its strands are among these.
+fn Colony.tell_weavers(edit self, strands: [Strand], except: Str, what_happened: Str) {
+  for weaver, theirs in strands.group_by(strand => strand.weaver) {
+    if weaver != except { @tell(weaver, "{what_happened} your {numbers(theirs)}.") }
+  }
 }
 
 pub fn Colony.tell_others(edit self, name: Name, line: Str) {
@@ -66,6 +77,8 @@ pub fn Colony.leave(edit self, name: Name) {
   @birds.swap_remove(name)
   @tell_others(name, "{name} flies off.")
 }
+
+fn Colony.is_here(self, name: Str) -> Bool { Name.of(name) is some(bird) and @birds.has(bird) }
 
 pub fn Colony.bird(self, name: Name) -> read Bird {
   @birds.get(name) else panic("only a bird that has joined can act")
@@ -163,11 +176,71 @@ fn Colony.release(edit self, name: Name, blade: Blade, tip: Twig?) -> Release {
   }
 
   @last_id = strand.id
-  for weaver, theirs in crossed.group_by(other => other.weaver) {
-    if weaver != name {
-      @tell(weaver, "{name} weaves strand {strand.id} through your {numbers(theirs)}.")
+  @tell_weavers(crossed, except: name, "{name} weaves strand {strand.id} through")
+  Release { strand, grip, stays: true }
+}
+
+// ## Pulling
+
+// Works out what pulling a strand would do, and remembers that the bird was shown it.
+pub fn Colony.tug(edit self, name: Name, id: StrandId) -> Fall {
+  claim identical(@weave, old @weave)
+
+  if not @weave.has(id) { fail Refusal.no_such_strand }
+  fall = @fall_to(@weave.without(id), id)
+  @bird_to_edit(name).shown = fall
+  fall
+}
+
+fn Colony.fall_to(self, after: Weave, pulled: StrandId) -> Fall {
+  Fall { pulled, others: @weave.lost_in(after).filter(strand => strand.id != pulled) }
+}
+
+pub type Pull = pulled(Fall) | warned(Fall)
+
+// If anything else would fall, this is only a tug, unless the bird was last shown just that. A
+// neighbor may have anchored to the strand since then.
+pub fn Colony.pull(edit self, name: Name, id: StrandId) -> Pull {
+  // **No surprises.** Any other strand that falls is one that the bird was shown, for this pull.
+  claim every strand in old @weave.strands {
+    @weave.has(strand.id) or strand.id == id or (old self).was_shown(name, id, strand)
+  }
+
+  // **My grass is mine,** while I'm here.
+  claim every strand in old @weave.strands {
+    if strand.id == id and strand.weaver != name and (old self).is_here(strand.weaver) {
+      fails and identical(@weave, old @weave)
     }
   }
 
-  Release { strand, grip, stays: true }
+  claim if succeeds and result is :pulled(_) {
+    not @weave.has(id)
+  } else {
+    identical(@weave, old @weave)
+  }
+
+  if @weave.strands.first_where(strand => strand.id == id and @is_guarded(strand, name))
+      is some(strand) {
+    fail Refusal.guarded_by(strand.weaver)
+  }
+
+  if not @weave.has(id) { fail Refusal.no_such_strand }
+  after = @weave.without(id)
+  fall = @fall_to(after, id)
+  if not fall.others.is_empty() and @bird(name).shown != fall { return :warned(@tug(name, id)) }
+
+  @tell_weavers(fall.others, except: name, "{name} pulls out strand {id}, which brings down")
+  @weave = after
+  :pulled(fall)
+}
+
+fn Colony.is_guarded(self, strand: Strand, from: Name) -> Bool {
+  strand.weaver != from and @is_here(strand.weaver)
+}
+
+spec fn Colony.was_shown(self, name: Name, pulled: StrandId, strand: Strand) -> Bool {
+  @birds.get(name) is some(bird)
+    and bird.shown is some(fall)
+    and fall.pulled == pulled
+    and fall.others.has(strand)
 }

@@ -64,3 +64,41 @@ test "a bird's view follows its blade" {
   colony.begin("bo", "s1", List.filled(5, Direction.right))
   expect colony.bird("bo").perch == at("s6") and colony.bird("bo").view.has(at("t7"))
 }
+
+test "a pull that takes nothing else needs no warning" {
+  var colony = with_warps()
+  expect colony.pull("ann", 2) is :pulled(_)
+  expect colony.pull("ann", 2) fails Refusal.no_such_strand
+}
+
+test "a warning only covers what it showed" {
+  var colony = with_warps()
+  expect colony.weave_across("bo", "d2", [:over, :under, :over]).stays
+  expect colony.tug("ann", 2).others.map(strand => strand.id) == [4]
+
+  expect colony.weave_across("bo", "e2", [:under, :over, :under]).stays
+  expect colony.pull("ann", 2) is :warned(fall) and fall.others.map(strand => strand.id) == [4, 5]
+  expect colony.pull("ann", 1) is :warned(_)
+  expect colony.weave.strands.size == 5
+
+  _ = colony.take_news()
+  expect colony.pull("ann", 1) is :pulled(_)
+  expect colony.weave.strands.map(strand => strand.id) == [2, 3]
+  expect colony.take_news().map(news => news.line)
+    == ["ann pulls out strand 1, which brings down your strands 4, 5."]
+}
+
+test "a neighbor's strand can be pulled only while that bird is away" {
+  var colony = with_warps()
+  expect colony.pull("bo", 1) fails Refusal.guarded_by("ann")
+  colony.leave("ann")
+  expect colony.pull("bo", 1) is :pulled(_)
+}
+
+test "a blade that's still in a beak holds nothing up, and loses the grip of what's pulled" {
+  var colony = with_warps()
+  colony.begin("bo", "d2", [])
+  for side in [Side.over, :under, :over] { colony.thread("bo", :right, side) }
+  expect colony.pull("ann", 2) is :pulled(_)
+  expect not colony.let_go("bo").stays
+}

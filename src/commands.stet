@@ -2,6 +2,7 @@
 import ./colony { Colony, Name }
 import ./help
 import ./protocol { Command }
+import ./pulling
 import ./sights
 import ./weaving
 
@@ -15,6 +16,8 @@ pub fn run(edit colony: Colony, name: Name, command: Command) -> Text {
     }
     :tree => sights.whole_tree(colony)
     :strands => sights.strands_near(colony, name)
+    :tug(target) => pulling.tug(edit colony, name, target) catch e { weaving.explain_refusal(e) }
+    :pull(target) => pulling.pull(edit colony, name, target) catch e { weaving.explain_refusal(e) }
     :help => help.commands
     :who => "In the tree: {colony.birds.keys().sorted().map(bird => "{bird}").join(", ")}."
     :say(words) => {

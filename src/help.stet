@@ -15,6 +15,9 @@ pub const commands = """
     back, back 3        draw the tip back
     wrap, wrap up       wrap the tip round a twig beside it, and let go
     done, drop          let go with the tip loose, or throw the blade away
+  UNPICKING   Name a strand by its number, or by a square where it's on top.
+    tug 3               see what would fall with it
+    pull 3              pull out your own strand, or that of a bird who's away
   LOOKING
     look, look k12      a close-up of where you are, or of another square
     tree                the whole tree
@@ -25,5 +28,5 @@ pub const commands = """
   GRIP   A strand gets 2 for each wrapped end, and 1 for each change between over
   and under. It needs 2 to stay up, from twigs or from strands that are up without
   it. Blades cross at right angles, and can't bend on a crossing.
-  KEY    # twig   @ wrap   - | green   = ! in a beak
+  KEY    # twig   @ wrap   - | green   = ! in a beak   x would fall
   """

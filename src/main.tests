@@ -136,3 +136,41 @@ test "of several birds who reach for one square at once, one gets it" {
     expect replies.count(reply => reply.contains("A neighbor is still weaving at c4.")) == 2
   })
 }
+
+// ## Pulling
+
+// Ann's strands 1 to 3 hang from a twig, and bo's strand 4 is held only by them.
+fn weave_together() {
+  join(["ann", "bo"])
+  _ = send("ann", "fetch start b3 s 3 done fetch start b4 s 3 done fetch start b5 s 3 done")
+  expect send("bo", "fetch start d2 e o u o done").contains("Strand 4 holds, with grip 2.")
+  expect receive("ann") == "* bo weaves strand 4 through your strands 1, 2, 3.\n"
+}
+
+test "a pull first shows what would fall, and then tells its weaver" {
+  with_server(() => {
+    weave_together()
+    expect send("bo", "pull d4").starts_with("That's ann's strand")
+    expect send("bo", "tug d3").ends_with("Nothing else would fall with strand 4.\n")
+
+    warning = send("ann", "pull d4")
+    expect warning.contains("d  .   xxxxxxxxxxxxx   .")
+    expect warning.ends_with("would bring down bo's strand 4.\nTo go ahead, `pull 2` again.\n")
+    expect receive("bo") == ""
+
+    expect send("ann", "pull 2").ends_with("You pull out strand 2, and down goes bo's strand 4.\n")
+    expect receive("bo") == "* ann pulls out strand 2, which brings down your strand 4.\n"
+  })
+}
+
+test "a strand that's anchored just as its support is pulled never falls unseen" {
+  with_server(() => {
+    weave_together()
+    _ = send("ann", "tug 2")
+    (pull, weave) = simulate(
+      only: [],
+      () => tasks.all(() => send("ann", "pull 2"), () => send("bo", "fetch start e2 e u o u done")),
+    )
+    expect pull.contains("You pull out") != weave.contains("Strand 5 holds")
+  })
+}

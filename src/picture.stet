@@ -9,6 +9,7 @@ const close_up_columns = 8
 
 pub table Ink | across: u8 | upright: u8 {
   green       | '-'        | '|'
+  falling     | 'x'        | 'x'
   in_beak     | '='        | '!'
 }
 
@@ -114,6 +115,7 @@ fn Line.mark(self, stitch: Stitch, path: [Square], at: Int) -> u8 {
   match stitch.course {
     :across => @ink.across
     :upright => @ink.upright
+    :bent if @ink is :falling => @ink.across
     :bent => {
       (before, after) = (path[at - 1], path[at + 1])
       if (after.row > before.row) == (after.column > before.column) { '\\' } else { '/' }

@@ -1,5 +1,5 @@
 // Turns a player's line into a command.
-import ./strand { Side }
+import ./strand { Side, StrandId }
 import ./tree { Direction, Square, columns }
 
 pub type Command =
@@ -7,10 +7,15 @@ pub type Command =
   | look(Square?)
   | tree
   | strands
+  | tug(Target)
+  | pull(Target)
   | who
   | say(Text)
   | help
   | quit
+
+// A strand, by its number or as the one on top at a square.
+pub type Target = numbered(StrandId) | on_top_at(Square)
 
 // One line can hold any number of these.
 pub type Step =
@@ -36,17 +41,20 @@ pub fn printable(line: [u8]) -> Str? {
 }
 
 pub fn parse(line: Str) -> Command {
-  words = line.lower_ascii()
-  match words.words().list() {
+  lower = line.lower_ascii()
+  words = lower.words().list()
+  match words {
     ["look"] => :look(none)
     ["look", square] => :look(parse_square(square))
     ["tree"] => :tree
     ["strands"] => :strands
+    ["tug", ..] => :tug(parse_target(words[1..]))
+    ["pull", ..] => :pull(parse_target(words[1..]))
     ["help", ..] => :help
     ["who"] => :who
-    ["say", _, ..] => :say(line["say".size..].trim())
+    ["say", _, ..] => :say(line.trim()["say".size..].trim())
     ["quit"] => :quit
-    else => :steps(parse_steps(words.words().list()))
+    else => :steps(parse_steps(words))
   }
 }
 
@@ -93,6 +101,15 @@ fn repeated(step: Step, next: Str) -> (List<Step>, Int) {
 fn parse_square(word: Str) -> Square {
   Square.parse(word)
     else fail BadLine { reason: "Name a square by row and column, from a1 to t36." }
+}
+
+fn parse_target(words: [Str]) -> Target {
+  if words is [word] {
+    if word.to_int() is some(id) { return :numbered(id) }
+    if Square.parse(word) is some(square) { return :on_top_at(square) }
+  }
+
+  fail BadLine { reason: "Name one strand, by its number or by a square that it's on top of." }
 }
 
 fn parse_direction(word: Str) -> Direction? {

@@ -1,12 +1,15 @@
 // What a bird sees.
 import ./colony { Colony, Name }
 import ./picture { Picture }
-import ./strand { Strand, path_of }
+import ./strand { Strand, StrandId, path_of }
 import ./weave { grip_to_stay }
 
-fn picture_of(colony: Colony) -> Picture {
+fn picture_of(colony: Colony, falling: [StrandId] = []) -> Picture {
   var picture = Picture()
-  for strand in colony.weave.strands { picture.add_strand(strand, :green) }
+  for strand in colony.weave.strands {
+    picture.add_strand(strand, if falling.has(strand.id) { :falling } else { :green })
+  }
+
   for _, bird in colony.birds {
     if bird.blade is some(blade) { picture.add_blade(blade) }
   }
@@ -15,6 +18,18 @@ fn picture_of(colony: Colony) -> Picture {
 }
 
 pub fn whole_tree(colony: Colony) -> Text { picture_of(colony).whole() }
+
+// Marks the strands that would fall: close up if the bird can see them all, or else on the whole
+// tree.
+pub fn falling(colony: Colony, name: Name, ids: [StrandId]) -> Text {
+  view = colony.bird(name).view
+  is_in_view = colony.weave.strands.all(strand => {
+    not ids.has(strand.id) or strand.stitches.all(stitch => view.has(stitch.square))
+  })
+
+  picture = picture_of(colony, ids)
+  if is_in_view { picture.close_up(view) } else { picture.whole() }
+}
 
 pub fn close_up(colony: Colony, name: Name) -> Text {
   picture_of(colony).close_up(colony.bird(name).view)

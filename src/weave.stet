@@ -107,6 +107,11 @@ pub fn Weave.stitches_at(self, square: Square) -> [Stitch] { @index.squares.get(
 
 pub fn Weave.has(self, id: StrandId) -> Bool { @strands.any(strand => strand.id == id) }
 
+pub fn Weave.top_at(self, square: Square) -> StrandId? {
+  top = try @stitches_at(square).max_by(stitch => stitch.height)
+  @strands.first_where(strand => strand.stitches.has(top))?.id
+}
+
 // Returns none if the stitch crosses nothing.
 fn Weave.side_of(self, stitch: Stitch) -> Side? {
   claim result == side_on(stitch, @strands)

@@ -55,9 +55,13 @@ fn describe(release: Release) -> Text {
   "{act}, and the blade slides out and falls. It had grip {grip}, and needed {grip_to_stay}."
 }
 
-table explain_refusal(refusal: Refusal) -> Text {
-  :no_blade     => "Your beak is empty, so `fetch` a blade."
-  :beak_is_full => "You're still weaving a blade. End it with `wrap`, `done` or `drop`."
+pub fn explain_refusal(refusal: Refusal) -> Text {
+  match refusal {
+    :no_blade => "Your beak is empty, so `fetch` a blade."
+    :beak_is_full => "You're still weaving a blade. End it with `wrap`, `done` or `drop`."
+    :no_such_strand => "There's no such strand. `strands` lists those near you."
+    :guarded_by(weaver) => "That's {weaver}'s strand, and {weaver} is here to chase you off."
+  }
 }
 
 fn explain_snag(snag: Snag) -> Text {
