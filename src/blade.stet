@@ -4,10 +4,17 @@ import ./strand { Course, Side, Stitch, Strand, StrandId }
 import ./tree { Direction, Square, Twig }
 import ./weave { Weave }
 
-pub const green_length = 24
+pub const time_to_dry = 20m
+
+// Straw is dry from the start, and makes up for that in length.
+pub table Grass | length: Int | stays_green: Duration {
+  green         | 24          | time_to_dry
+  straw         | 34          | 0s
+}
 
 pub type Blade {
   length: Int,  // in squares of open air
+  pub readonly dries_at: MonotonicTime,
   pub readonly tail: Twig? = none,
   pub readonly stitches: List<Stitch> = [],
 }
@@ -26,12 +33,18 @@ pub type Snag =
   | nothing_to_cross(Square)
   | no_room(Square)
   | bend_on_crossing(Square)
+  | snaps(Square)
+  | too_dry_to_wrap
   | no_heading
   | no_twig
   | several_twigs
   | not_threaded
 
-pub fn Blade.green() -> Blade { Blade { length: green_length } }
+pub fn Blade.new(grass: Grass, now: MonotonicTime) -> Blade {
+  Blade { length: grass.length, dries_at: now + grass.stays_green }
+}
+
+pub fn Blade.is_dry(self, now: MonotonicTime) -> Bool { now >= @dries_at }
 
 pub fn Blade.squares_left(self) -> Int { @length - @stitches.size }
 
@@ -68,27 +81,32 @@ table course_toward(direction: Direction) -> Course {
   :left or :right => :across
 }
 
-// Wraps the tail around a twig, or leaves it loose on an empty square. `held`, here and below, is
-// the squares of the other birds' blades.
-pub fn Blade.start(edit self, square: Square, weave: Weave, held: Set<Square>) {
+// What a blade has to reckon with. `held` is the squares of the other birds' blades.
+pub data Surroundings { weave: read Weave, held: Set<Square>, now: MonotonicTime }
+
+// Wraps the tail around a twig, or leaves it loose on an empty square.
+pub fn Blade.start(edit self, square: Square, around: Surroundings) {
+  claim if around.now >= @dries_at { @tail == old @tail }
+
   if @tip() is not none { fail Snag.already_started }
   if Twig.of(square) is some(twig) {
+    if @is_dry(around.now) { fail Snag.too_dry_to_wrap }
     @tail = twig
     return
   }
 
-  if held.has(square) { fail Snag.neighbors_blade(square) }
-  if not weave.stitches_at(square).is_empty() { fail Snag.not_empty(square) }
+  if around.held.has(square) { fail Snag.neighbors_blade(square) }
+  if not around.weave.stitches_at(square).is_empty() { fail Snag.not_empty(square) }
   @stitches.push(Stitch { square, course: :across, height: 0 })  // The first step sets its course.
 }
 
 // Moves the tip one square. `side` has to be given exactly when there's a strand to cross.
-pub fn Blade.thread(edit self, direction: Direction, side: Side?, weave: Weave, held: Set<Square>) {
+pub fn Blade.thread(edit self, direction: Direction, side: Side?, around: Surroundings) {
   // **The weaver chooses** which strand is on top.
   claim if succeeds {
     @stitches.last() is some(mine)
-      and not held.has(mine.square)
-      and every theirs in weave.stitches_at(mine.square) {
+      and not around.held.has(mine.square)
+      and every theirs in around.weave.stitches_at(mine.square) {
         mine.crosses(theirs)
           and (side == :over) == (mine.height > theirs.height)
           and (side == :under) == (mine.height < theirs.height)
@@ -97,15 +115,28 @@ pub fn Blade.thread(edit self, direction: Direction, side: Side?, weave: Weave, 
 
   claim if fails { self == old self }
 
+  // **Dry grass never bends.**
+  claim if succeeds and around.now >= @dries_at {
+    (old self).heading() is none or (old self).heading() == direction
+  }
+
+  claim if around.now >= @dries_at {
+    every at, stitch in @stitches {
+      if stitch.course is :bent {
+        at < old @stitches.size and (old @stitches)[at].course is :bent
+      }
+    }
+  }
+
   tip = @tip() else fail Snag.not_started
   square = tip.next(direction) else fail Snag.edge
   if square.is_twig() { fail Snag.twig(square) }
   if @squares_left() <= 0 { fail Snag.used_up }
   if @stitches.any(stitch => stitch.square == square) { fail Snag.own_blade(square) }
-  if held.has(square) { fail Snag.neighbors_blade(square) }
+  if around.held.has(square) { fail Snag.neighbors_blade(square) }
 
-  stitch = stitch_at(square, course_toward(direction), side, weave)
-  @turn(direction, weave)
+  stitch = stitch_at(square, course_toward(direction), side, around.weave)
+  @turn(direction, around)
   @stitches.push(stitch)
 }
 
@@ -124,22 +155,27 @@ fn stitch_at(square: Square, course: Course, side: Side?, weave: Weave) -> Stitc
 }
 
 // Shapes the last stitch so that it leaves in this direction.
-fn Blade.turn(edit self, direction: Direction, weave: Weave) {
+fn Blade.turn(edit self, direction: Direction, around: Surroundings) {
   is_bend = @heading() is some(heading) and heading != direction
+  is_dry = @is_dry(around.now)
   if @stitches.is_empty() { return }
 
   edit last = @stitches[@stitches.size - 1]
-  if is_bend and not weave.stitches_at(last.square).is_empty() {
+  if is_bend and not around.weave.stitches_at(last.square).is_empty() {
     fail Snag.bend_on_crossing(last.square)
   }
 
+  if is_bend and is_dry { fail Snag.snaps(last.square) }
   last.course = if is_bend { :bent } else { course_toward(direction) }
 }
 
 // Turns the tip to a twig beside it, and returns that twig for `into_strand`. With no direction,
 // it's the twig ahead, or else the only one in reach.
-pub fn Blade.reach_twig(edit self, direction: Direction?, weave: Weave) -> Twig {
+pub fn Blade.reach_twig(edit self, direction: Direction?, around: Surroundings) -> Twig {
+  claim if around.now >= @dries_at { fails }
+
   @check_is_threaded()
+  if @is_dry(around.now) { fail Snag.too_dry_to_wrap }
   tip = @stitches[@stitches.size - 1].square
 
   var twigs = List<(Direction, Twig)>()
@@ -151,7 +187,7 @@ pub fn Blade.reach_twig(edit self, direction: Direction?, weave: Weave) -> Twig 
   if twigs.any(((way, _)) => way == @heading()) { twigs.retain(((way, _)) => way == @heading()) }
   if twigs.size > 1 { fail Snag.several_twigs }
   (way, twig) = twigs.first() else fail Snag.no_twig
-  @turn(way, weave)
+  @turn(way, around)
   twig
 }
 
@@ -164,6 +200,9 @@ pub fn Blade.back(edit self) {
   }
 }
 
+// Loses all that hasn't been threaded yet.
+pub fn Blade.snap(edit self) { @length = @stitches.size }
+
 pub fn Blade.into_strand(self, id: StrandId, weaver: Str, tip: Twig?) -> Strand {
-  Strand { id, weaver, tail: @tail, stitches: @stitches, tip }
+  Strand { id, weaver, dries_at: @dries_at, tail: @tail, stitches: @stitches, tip }
 }

@@ -6,6 +6,8 @@ import ./tree { Square, Twig }
 
 const loom_size = 4
 
+pub const dawn = MonotonicTime.distant_past()
+
 pub type Ends = loose | one_wrap | two_wraps
 
 // A strand that runs right across the loom. `is_over` is only read for a weft.
@@ -43,6 +45,7 @@ fn strand_of(id: Int, ends: Ends, stitches: List<Stitch>) -> Strand {
   Strand {
     id,
     weaver: "ann",
+    dries_at: dawn + 20m,
     tail: if ends is :loose { none } else { twig },
     stitches,
     tip: if ends is :two_wraps { twig } else { none },

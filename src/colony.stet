@@ -1,6 +1,6 @@
 // The game's state. Nothing here waits or reads a clock. What other birds should hear is left in
 // `news`, for the hub to deliver.
-import ./blade { Blade }
+import ./blade { Blade, Grass, Snag, Surroundings }
 import ./picture { View }
 import ./strand { Side, Strand, StrandId, numbers }
 import ./tree { Direction, Square, Twig }
@@ -32,13 +32,14 @@ pub data Fall { pulled: StrandId, others: List<Strand> }
 pub type Refusal = no_blade | beak_is_full | no_such_strand | guarded_by(Text)
 
 pub type Colony {
+  pub now: MonotonicTime,  // the hub sets this before each change
   pub readonly birds: Map<Name, Bird> = Map(),
   pub readonly weave: Weave = Weave(),
   last_id: StrandId = 0,
   news: List<News> = [],
 }
 
-pub fn Colony.new() -> Colony { Colony {} }
+pub fn Colony.new(now: MonotonicTime) -> Colony { Colony { now } }
 
 // ## News
 
@@ -97,7 +98,8 @@ pub fn Colony.fly(edit self, name: Name, to: Square) {
 
 // ## Weaving
 
-pub fn Colony.fetch(edit self, name: Name, blade: Blade) {
+pub fn Colony.fetch(edit self, name: Name, grass: Grass) {
+  blade = Blade(grass, @now)
   edit bird = @bird_to_edit(name)
   if bird.blade?.tip() is not none { fail Refusal.beak_is_full }
   bird.blade = blade
@@ -119,7 +121,7 @@ fn Colony.keep_blade(edit self, name: Name, blade: Blade) {
   }
 }
 
-fn Colony.held_by_others(self, name: Name) -> Set<Square> {
+fn Colony.surroundings(self, name: Name) -> Surroundings {
   var held = Set<Square>()
   for other, bird in @birds {
     if other != name and bird.blade is some(blade) {
@@ -127,19 +129,27 @@ fn Colony.held_by_others(self, name: Name) -> Set<Square> {
     }
   }
 
-  held
+  Surroundings { weave: @weave, held, now: @now }
 }
 
 pub fn Colony.start(edit self, name: Name, square: Square) {
   var blade = @blade_of(name)
-  blade.start(square, @weave, @held_by_others(name))
+  blade.start(square, @surroundings(name))
   @keep_blade(name, blade)
 }
 
 // With no direction, the blade goes straight on.
 pub fn Colony.thread(edit self, name: Name, direction: Direction?, side: Side?) {
   var blade = @blade_of(name)
-  blade.thread(direction else blade.straight_on(), side, @weave, @held_by_others(name))
+  blade.thread(direction else blade.straight_on(), side, @surroundings(name)) catch snag {
+    if snag is :snaps(_) {
+      blade.snap()
+      @keep_blade(name, blade)
+    }
+
+    fail snag
+  }
+
   @keep_blade(name, blade)
 }
 
@@ -154,7 +164,7 @@ pub data Release { strand: Strand, grip: Int, stays: Bool }
 
 pub fn Colony.wrap(edit self, name: Name, direction: Direction?) -> Release {
   var blade = @blade_of(name)
-  twig = blade.reach_twig(direction, @weave)
+  twig = blade.reach_twig(direction, @surroundings(name))
   @release(name, blade, twig)
 }
 

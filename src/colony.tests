@@ -1,14 +1,16 @@
+import ./cloth { dawn }
+
 fn at(name: Str) -> Square { Square.parse(name) else panic("no such square") }
 
 fn Colony.begin(edit self, name: Name, square: Str, ways: [Direction]) {
-  @fetch(name, Blade.green())
+  @fetch(name, :green)
   @start(name, at(square))
   for way in ways { @thread(name, way, none) }
 }
 
 // Ann's strands 1 to 3 hang from b3, b4 and b5, and bo has an empty beak.
 fn with_warps() -> Colony {
-  var colony = Colony()
+  var colony = Colony(dawn)
   expect colony.join("ann") and colony.join("bo")
   for twig in ["b3", "b4", "b5"] {
     colony.begin("ann", twig, [:down, :down, :down])
@@ -43,7 +45,7 @@ test "nobody weaves through the blade in my beak, until I leave" {
   var colony = with_warps()
   colony.begin("ann", "b10", [:down, :down])
   colony.begin("bo", "d9", [])
-  expect colony.thread("bo", :right, each(none, Side.over)) fails blade.Snag.neighbors_blade(_)
+  expect colony.thread("bo", :right, each(none, Side.over)) fails Snag.neighbors_blade(_)
 
   colony.leave("ann")
   colony.thread("bo", :right, none)
@@ -54,9 +56,9 @@ test "a bird has one blade at a time" {
   var colony = with_warps()
   expect colony.start("bo", at("d9")) fails Refusal.no_blade
   colony.begin("bo", "d9", [])
-  expect colony.fetch("bo", Blade.green()) fails Refusal.beak_is_full
+  expect colony.fetch("bo", :green) fails Refusal.beak_is_full
   colony.drop("bo")
-  colony.fetch("bo", Blade.green())
+  colony.fetch("bo", :green)
 }
 
 test "a bird's view follows its blade" {
@@ -101,4 +103,13 @@ test "a blade that's still in a beak holds nothing up, and loses the grip of wha
   for side in [Side.over, :under, :over] { colony.thread("bo", :right, side) }
   expect colony.pull("ann", 2) is :pulled(_)
   expect not colony.let_go("bo").stays
+}
+
+test "a dry blade snaps at a bend, and what was threaded can still be let go" {
+  var colony = with_warps()
+  colony.begin("bo", "b10", [:down, :down])
+  colony.now = dawn + 20m
+  expect colony.thread("bo", :right, none) fails Snag.snaps(_)
+  expect colony.thread("bo", :down, none) fails Snag.used_up
+  expect colony.let_go("bo").stays
 }

@@ -8,7 +8,7 @@ pub const welcome = """
 
 pub const commands = """
   WEAVING   Several of these can share a line.
-    fetch               pluck a green blade
+    fetch, fetch straw  pluck a green blade, or a longer one that's dry
     start b4            wrap its tail round a twig, or lay it on an empty square
     up down left right  thread one square, or several: down 3    (short: n s w e)
     over, under         cross the strand ahead, or turn to it: left over   (o u)
@@ -28,5 +28,6 @@ pub const commands = """
   GRIP   A strand gets 2 for each wrapped end, and 1 for each change between over
   and under. It needs 2 to stay up, from twigs or from strands that are up without
   it. Blades cross at right angles, and can't bend on a crossing.
-  KEY    # twig   @ wrap   - | green   = ! in a beak   x would fall
+  GRASS  It dries 20 minutes after it's plucked. Then it won't bend or wrap.
+  KEY    # twig   @ wrap   - | green   ~ : dry   = ! in a beak   x would fall
   """

@@ -19,7 +19,7 @@ pub type Hub { colony: Frozen<Colony>, outboxes: Table<Name, Outbox> = Table() }
 fn Hub.visit_tables(edit self, edit visitor: Visitor) { @outboxes.visit(edit visitor) }
 
 pub fn new() -> SharedState<Hub> {
-  shared_state.new(Hub { colony: Frozen.of(Colony()) }, Hub.visit_tables)
+  shared_state.new(Hub { colony: Frozen.of(Colony(Clock.monotonic())) }, Hub.visit_tables)
 }
 
 fn Hub.deliver(edit self, edit tx: Tx, news: News) {
@@ -33,7 +33,12 @@ fn Hub.deliver(edit self, edit tx: Tx, news: News) {
 // Makes one change to the colony, and delivers the news that it caused.
 pub fn change<R: Owned>(act: pure fn(edit Colony) -> R uses nothing) -> R {
   shared_state.change(Shared, (hub, tx) => {
-    (outcome, all_news) = hub.colony.edit_value(colony => (act(edit colony), colony.take_news()))
+    now = Clock.monotonic()
+    (outcome, all_news) = hub.colony.edit_value(colony => {
+      colony.now = now
+      (act(edit colony), colony.take_news())
+    })
+
     for news in all_news { hub.deliver(edit tx, news) }
     outcome
   })

@@ -104,11 +104,12 @@ test "a shutdown says goodbye, and doesn't wait for an idle bird" {
 test "the ring that the welcome suggests stays up, and a neighbor sees it" {
   with_server(() => {
     join(["ann", "bo"])
-    expect send("ann", "fetch start b4").ends_with("24 squares of grass. Tip at b4, grip 2.\n")
+    expect send("ann", "fetch start b4")
+      .ends_with("24 squares of green grass. Tip at b4, grip 2.\n")
     expect send("ann", "down 5 right 6 up 4 wrap")
       .ends_with("You wrap the tip round b10. Strand 1 holds, with grip 4.\n")
     expect send("bo", "tree").contains("g  . . . \\-----------/ . .")
-    expect send("bo", "strands") == "Strand 1: ann's, b4 to b10, grip 4.\n"
+    expect send("bo", "strands") == "Strand 1: ann's, b4 to b10, grip 4, green for 20 min.\n"
     _ = send("bo", "look s30")
     expect send("bo", "strands") == "There's no grass near you.\n"
   })
@@ -120,11 +121,20 @@ test "a line stops at a crossing to ask, and keeps the steps before it" {
     _ = send("ann", "fetch start b4 down 5 done")
     expect send("ann", "fetch start d1 right 5 done").ends_with("""
       A strand crosses your way at d4. Go `over` or `under`?
-      In your beak: 21 squares of grass. Tip at d3, grip 0: too loose to let go.
+      In your beak: 21 squares of green grass. Tip at d3, grip 0: too loose to let go.
 
       """)
     expect send("ann", "under right").contains("d  ============|==(=)")
     expect send("ann", "done").ends_with("falls. It had grip 0, and needed 2.\n")
+  })
+}
+
+test "straw is drawn as dry, and snaps at a bend" {
+  with_server(() => {
+    weave_together()
+    expect send("bo", "fetch straw start e2 e u o u e s")
+      .contains("Snap! The dry blade breaks off at e6.")
+    expect send("bo", "done").contains("e  .   ~~~~|~~~~~~~|~~~~   .")
   })
 }
 

@@ -9,6 +9,7 @@ const close_up_columns = 8
 
 pub table Ink | across: u8 | upright: u8 {
   green       | '-'        | '|'
+  dry         | '~'        | ':'
   falling     | 'x'        | 'x'
   in_beak     | '='        | '!'
 }

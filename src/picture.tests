@@ -1,13 +1,16 @@
-import ./cloth { plain_weave }
+import ./blade { Surroundings }
+import ./cloth { dawn, plain_weave }
 import ./weave { Weave }
 
 fn sample() -> Picture {
-  var picture = Picture(), blade = Blade.green()
+  var picture = Picture(), blade = Blade(:green, dawn)
   for strand in plain_weave([:loose; 4]).strands() { picture.add_strand(strand, :green) }
 
-  blade.start(Square { row: 1, column: 8 }, Weave(), Set())
+  empty = Weave()
+  around = Surroundings { weave: empty, held: Set(), now: dawn }
+  blade.start(Square { row: 1, column: 8 }, around)
   for way in [Direction.down, :down, :right, :right, :up, :right] {
-    blade.thread(way, none, Weave(), Set())
+    blade.thread(way, none, around)
   }
 
   picture.add_blade(blade)

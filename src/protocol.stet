@@ -1,4 +1,5 @@
 // Turns a player's line into a command.
+import ./blade { Grass }
 import ./strand { Side, StrandId }
 import ./tree { Direction, Square, columns }
 
@@ -19,7 +20,7 @@ pub type Target = numbered(StrandId) | on_top_at(Square)
 
 // One line can hold any number of these.
 pub type Step =
-  | fetch
+  | fetch(Grass)
   | start(Square)
   | thread(Direction?, Side?)
   | back
@@ -78,7 +79,11 @@ fn parse_step(word: Str, next: Str) -> (List<Step>, Int) {
 
   if parse_side(word) is some(side) { return ([:thread(none, side)], 1) }
   match word {
-    "fetch" => ([:fetch], 1)
+    "fetch" => if Grass.from_name(next) is some(grass) {
+      ([:fetch(grass)], 2)
+    } else {
+      ([:fetch(:green)], 1)
+    }
     "start" => ([:start(parse_square(next))], 2)
     "back" => repeated(:back, next)
     "wrap" => if parse_direction(next) is some(way) {

@@ -1,6 +1,6 @@
 test "steps can share a line, in long words or short" {
   expect parse("Fetch start B4 down 2 e o under wrap up") == :steps([
-    :fetch,
+    :fetch(:green),
     :start(Square { row: 1, column: 3 }),
     :thread(:down, none),
     :thread(:down, none),

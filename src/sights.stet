@@ -1,13 +1,14 @@
 // What a bird sees.
 import ./colony { Colony, Name }
-import ./picture { Picture }
+import ./picture { Ink, Picture }
 import ./strand { Strand, StrandId, path_of }
 import ./weave { grip_to_stay }
 
 fn picture_of(colony: Colony, falling: [StrandId] = []) -> Picture {
   var picture = Picture()
   for strand in colony.weave.strands {
-    picture.add_strand(strand, if falling.has(strand.id) { :falling } else { :green })
+    ink: Ink = if strand.is_dry(colony.now) { :dry } else { :green }
+    picture.add_strand(strand, if falling.has(strand.id) { :falling } else { ink })
   }
 
   for _, bird in colony.birds {
@@ -38,7 +39,8 @@ pub fn close_up(colony: Colony, name: Name) -> Text {
 // Returns none if the beak is empty.
 pub fn beak(colony: Colony, name: Name) -> Text? {
   blade = try colony.bird(name).blade
-  left = "In your beak: {blade.squares_left().with_noun("square", "squares")} of grass"
+  kind = if blade.is_dry(colony.now) { "dry" } else { "green" }
+  left = "In your beak: {blade.squares_left().with_noun("square", "squares")} of {kind} grass"
   tip = blade.tip() else return "{left}. Choose where to `start`."
   grip = colony.weave.grip(blade.into_strand(0, name, none))
   "{left}. Tip at {tip}, grip {grip}{if grip < grip_to_stay { ": too loose to let go" } else { "" }}."
@@ -54,6 +56,8 @@ pub fn strands_near(colony: Colony, name: Name) -> Text {
 
 fn describe(colony: Colony, strand: Strand) -> Text {
   path = path_of(strand.tail, strand.stitches, strand.tip)
+  minutes_left = (strand.dries_at - colony.now).ms().ceil_div(60_000)
+  state: Text = if strand.is_dry(colony.now) { "dry" } else { "green for {minutes_left} min" }
   "Strand {strand.id}: {strand.weaver}'s, {path[0]} to {path[path.size - 1]}, "
-    + "grip {colony.weave.grip(strand)}."
+    + "grip {colony.weave.grip(strand)}, {state}."
 }

@@ -23,10 +23,13 @@ pub fn Stitch.crosses(self, other: Stitch) -> Bool {
 pub data Strand {
   id: StrandId,
   weaver: Text,
+  dries_at: MonotonicTime,
   tail: Twig?,             // the twig that its first end is wrapped around
   stitches: List<Stitch>,  // from tail to tip
   tip: Twig?,              // the twig that its other end is wrapped around
 }
+
+pub fn Strand.is_dry(self, now: MonotonicTime) -> Bool { now >= @dries_at }
 
 pub fn Strand.wraps(self) -> Int {
   (if @tail is none { 0 } else { 1 }) + (if @tip is none { 0 } else { 1 })

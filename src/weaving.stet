@@ -1,5 +1,5 @@
 // Carries out a line of weaving steps, and words the reply.
-import ./blade { Blade, Snag }
+import ./blade { Snag }
 import ./colony { Colony, Name, Refusal, Release }
 import ./protocol { Step }
 import ./sights
@@ -19,7 +19,7 @@ pub fn run(edit colony: Colony, name: Name, steps: [Step]) -> Text {
     }
 
     if remark is some(line) { lines.push(line) }
-    if step is not :fetch { has_changed_tree = true }
+    if step is not :fetch(_) { has_changed_tree = true }
   }
 
   // What happened goes below the picture, where it can't scroll away.
@@ -30,9 +30,12 @@ pub fn run(edit colony: Colony, name: Name, steps: [Step]) -> Text {
 
 fn take_step(edit colony: Colony, name: Name, step: Step) -> Text? {
   match step {
-    :fetch => {
-      colony.fetch(name, Blade.green())
-      return "You tear a green blade from the tussocks below."
+    :fetch(grass) => {
+      colony.fetch(name, grass)
+      return match grass {
+        :green => "You tear a green blade from the tussocks below."
+        :straw => "You pick up a long, dry straw. It won't bend or wrap."
+      }
     }
     :start(square) => colony.start(name, square)
     :thread(direction, side) => colony.thread(name, direction, side)
@@ -79,6 +82,8 @@ fn explain_snag(snag: Snag) -> Text {
     :no_room(square) =>
       "There's no way through {square}. Cross one straight strand, at right angles."
     :bend_on_crossing(square) => "A blade can't bend on the crossing at {square}."
+    :snaps(square) => "Snap! The dry blade breaks off at {square}. That's all of it you have left."
+    :too_dry_to_wrap => "Dry grass is too brittle to wrap. It can only hold by its crossings."
     :no_heading => "Say which way, as in `right over`."
     :no_twig => "There's no twig there to wrap."
     :several_twigs => "Say which twig, as in `wrap up`."
