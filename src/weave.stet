@@ -56,13 +56,13 @@ pub spec fn fits_among(strand: Strand, others: [Strand]) -> Bool {
   every mine in strand.stitches {
     every other in others {
       every theirs in other.stitches {
-        if mine.square == theirs.square { is_crossing(mine, theirs) }
+        if mine.square == theirs.square { is_clean_crossing(mine, theirs) }
       }
     }
   }
 }
 
-spec fn is_crossing(a: Stitch, b: Stitch) -> Bool {
+spec fn is_clean_crossing(a: Stitch, b: Stitch) -> Bool {
   ((a.course is :across and b.course is :upright) or (a.course is :upright and b.course is :across))
     and (a.height > b.height) != (b.height > a.height)
 }
@@ -104,6 +104,8 @@ pub spec fn can_hang(strand: Strand, holders: [Strand]) -> Bool {
 pub fn Weave.new() -> Weave { Weave {} }
 
 pub fn Weave.stitches_at(self, square: Square) -> [Stitch] { @index.squares.get(square) else [] }
+
+pub fn Weave.is_crossing(self, square: Square) -> Bool { @stitches_at(square).size > 1 }
 
 pub fn Weave.has(self, id: StrandId) -> Bool { @strands.any(strand => strand.id == id) }
 
