@@ -5,6 +5,7 @@ import ./picture { View }
 import ./strand { Side, Strand, StrandId, numbers }
 import ./tree { Direction, Square, Twig }
 import ./weave { Weave, grip_to_stay }
+import ./wind { Wind }
 
 pub type Name = Text where is_name(it)
 
@@ -29,12 +30,15 @@ pub data Bird {
 // What pulling a strand would bring down with it.
 pub data Fall { pulled: StrandId, others: List<Strand> }
 
+pub data Forecast { wind: Wind, due: MonotonicTime }
+
 pub type Refusal = no_blade | beak_is_full | no_such_strand | guarded_by(Text)
 
 pub type Colony {
   pub now: MonotonicTime,  // the hub sets this before each change
   pub readonly birds: Map<Name, Bird> = Map(),
   pub readonly weave: Weave = Weave(),
+  pub readonly forecast: Forecast? = none,
   last_id: StrandId = 0,
   news: List<News> = [],
 }
@@ -51,10 +55,16 @@ fn Colony.tell(edit self, name: Str, line: Str) {
 }
 
 // Tells each weaver which of its strands are among these.
-fn Colony.tell_weavers(edit self, strands: [Strand], except: Str, what_happened: Str) {
+fn Colony.tell_weavers(edit self, strands: [Strand], except: Name?, what_happened: Str) {
   for weaver, theirs in strands.group_by(strand => strand.weaver) {
-    if weaver != except { @tell(weaver, "{what_happened} your {numbers(theirs)}.") }
+    if not (except is some(name) and name == weaver) {
+      @tell(weaver, "{what_happened} your {numbers(theirs)}.")
+    }
   }
+}
+
+fn Colony.tell_everyone(edit self, line: Str) {
+  for name in @birds.keys() { @news.push(News { to: name, line }) }
 }
 
 pub fn Colony.tell_others(edit self, name: Name, line: Str) {
@@ -253,4 +263,34 @@ spec fn Colony.was_shown(self, name: Name, pulled: StrandId, strand: Strand) -> 
     and bird.shown is some(fall)
     and fall.pulled == pulled
     and fall.others.has(strand)
+}
+
+// ## Wind
+
+pub fn Colony.expect_wind(edit self, wind: Wind, after: Duration) {
+  @forecast = Forecast { wind, due: @now + after }
+}
+
+// The strands that a wind would take at that time, if nobody weaves or pulls until then.
+pub fn Colony.at_risk(self, wind: Wind, due: MonotonicTime) -> List<Strand> {
+  @weave.lost_in(wind.blow(@weave, due))
+}
+
+pub fn Colony.warn_of(edit self, wind: Wind, after: Duration) {
+  @tell_everyone("The leaves stir. A {wind.name} is {after.seconds()} seconds away.")
+  @tell_weavers(@at_risk(wind, @now + after), except: none, "Type `wind` to see why it would take")
+}
+
+pub fn Colony.blow(edit self, wind: Wind) {
+  after = wind.blow(@weave, @now)
+  lost = @weave.lost_in(after)
+  toll: Text = if lost.is_empty() {
+    "Everything holds"
+  } else {
+    "It carries off {lost.size.with_noun("strand", "strands")}"
+  }
+
+  @tell_everyone("A {wind.name} sweeps through the thorns. {toll}.")
+  @tell_weavers(lost, except: none, "The {wind.name} took")
+  @weave = after
 }

@@ -113,3 +113,19 @@ test "a dry blade snaps at a bend, and what was threaded can still be let go" {
   expect colony.thread("bo", :down, none) fails Snag.used_up
   expect colony.let_go("bo").stays
 }
+
+test "the wind takes what it warned of, and tells each weaver" {
+  var colony = with_warps()
+  colony.begin("bo", "b10", [:down, :right])
+  expect colony.wrap("bo", none).stays
+
+  colony.warn_of(:gust, 30s)
+  colony.blow(:gust)
+  expect colony.weave.strands.map(strand => strand.id) == [4]
+  expect colony.take_news().filter(news => news.to == "ann").map(news => news.line) == [
+    "The leaves stir. A gust is 30 seconds away.",
+    "Type `wind` to see why it would take your strands 1, 2, 3.",
+    "A gust sweeps through the thorns. It carries off 3 strands.",
+    "The gust took your strands 1, 2, 3.",
+  ]
+}

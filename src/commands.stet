@@ -16,6 +16,7 @@ pub fn run(edit colony: Colony, name: Name, command: Command) -> Text {
     }
     :tree => sights.whole_tree(colony)
     :strands => sights.strands_near(colony, name)
+    :wind => sights.forecast(colony, name)
     :tug(target) => pulling.tug(edit colony, name, target) catch e { weaving.explain_refusal(e) }
     :pull(target) => pulling.pull(edit colony, name, target) catch e { weaving.explain_refusal(e) }
     :help => help.commands

@@ -22,6 +22,7 @@ pub const commands = """
     look, look k12      a close-up of where you are, or of another square
     tree                the whole tree
     strands             the strands near you, and their grip
+    wind                the next wind, and which of your strands it would take
   COMPANY
     who, say WORDS, quit
 
@@ -29,5 +30,7 @@ pub const commands = """
   and under. It needs 2 to stay up, from twigs or from strands that are up without
   it. Blades cross at right angles, and can't bend on a crossing.
   GRASS  It dries 20 minutes after it's plucked. Then it won't bend or wrap.
+  WIND   A breeze takes a strand with less than 3 grip, a gust 4, and a gale 5.
+  They snap dry grass that runs over 10, 7 or 4 squares without a crossing.
   KEY    # twig   @ wrap   - | green   ~ : dry   = ! in a beak   x would fall
   """

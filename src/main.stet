@@ -8,6 +8,7 @@ import net
 import tasks
 import server/listener
 import ./hub { Shared }
+import ./seasons
 import ./talk
 
 data Options is cli.Cli {
@@ -25,6 +26,7 @@ fn main() {
       port => Console.line("listening on {address.line_with_port(port)}"),
       connection => talk.handle_connection(edit connection),
       talk.send_goodbye,
+      background: seasons.run,
     )
     if not has_listened { tasks.quit(1) }
   }

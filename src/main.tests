@@ -184,3 +184,17 @@ test "a strand that's anchored just as its support is pulled never falls unseen"
     expect pull.contains("You pull out") != weave.contains("Strand 5 holds")
   })
 }
+
+// ## Wind
+
+test "within five minutes a wind is announced, and takes what was forecast" {
+  with_server(() => {
+    weave_together()
+    expect send("bo", "wind").ends_with("Strand 4 would slide out. It has grip 2.\n")
+    wait(5m)
+    news = receive("bo")
+    expect news.starts_with("* The leaves stir.") and news.ends_with("took your strand 4.\n")
+    expect send("bo", "strands") == "There's no grass near you.\n"
+    expect send("bo", "wind").ends_with("It would take nothing of yours.\n")
+  })
+}

@@ -8,6 +8,7 @@ pub type Command =
   | look(Square?)
   | tree
   | strands
+  | wind
   | tug(Target)
   | pull(Target)
   | who
@@ -49,6 +50,7 @@ pub fn parse(line: Str) -> Command {
     ["look", square] => :look(parse_square(square))
     ["tree"] => :tree
     ["strands"] => :strands
+    ["wind"] => :wind
     ["tug", ..] => :tug(parse_target(words[1..]))
     ["pull", ..] => :pull(parse_target(words[1..]))
     ["help", ..] => :help

@@ -1,5 +1,5 @@
 // What a bird sees.
-import ./colony { Colony, Name }
+import ./colony { Colony, Forecast, Name }
 import ./picture { Ink, Picture }
 import ./strand { Strand, StrandId, path_of }
 import ./weave { grip_to_stay }
@@ -60,4 +60,21 @@ fn describe(colony: Colony, strand: Strand) -> Text {
   state: Text = if strand.is_dry(colony.now) { "dry" } else { "green for {minutes_left} min" }
   "Strand {strand.id}: {strand.weaver}'s, {path[0]} to {path[path.size - 1]}, "
     + "grip {colony.weave.grip(strand)}, {state}."
+}
+
+pub fn forecast(colony: Colony, name: Name) -> Text {
+  Forecast { wind, due } = colony.forecast else return "The air is still."
+  seconds = max((due - colony.now).ms().ceil_div(1000), 0)
+  outlook = "A {wind.name} is {seconds.with_noun("second", "seconds")} away. A strand will need {wind.force} grip."
+  mine = colony.at_risk(wind, due).filter(strand => strand.weaver == name)
+  if mine.is_empty() { return "{outlook}\nIt would take nothing of yours." }
+
+  reasons = mine.map(strand => match wind.weakness(strand, colony.weave, due) {
+    some(:slides(grip)) => "Strand {strand.id} would slide out. It has grip {grip}."
+    some(:snaps(span)) =>
+      "Strand {strand.id} would snap. It's dry by then, with {span} bare squares in a row."
+    none => "Strand {strand.id} would go with the strands that it relies on."
+  })
+
+  "{falling(colony, name, mine.map(strand => strand.id))}\n{outlook}\n{reasons.join("\n")}"
 }

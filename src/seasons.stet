@@ -1,0 +1,30 @@
+// What happens in the tree by itself, as time passes.
+import tasks
+import ./colony { Colony }
+import ./hub
+import ./wind { Wind }
+
+const shortest_calm = 3m
+const longest_calm = 5m
+const warning_time = 30s
+
+// Each entry is equally likely.
+const winds: List<Wind> = [:breeze, :breeze, :breeze, :gust, :gust, :gale]
+
+// Runs until the server stops.
+pub fn run() {
+  loop {
+    wind = winds[Random.below(winds.size)]
+    calm = shortest_calm + Duration.from_ms(Random.below((longest_calm - shortest_calm).ms()))
+    happen(colony => colony.expect_wind(wind, calm))
+    if tasks.sleep(calm - warning_time) is not :woke { return }
+    happen(colony => colony.warn_of(wind, warning_time))
+    if tasks.sleep(warning_time) is not :woke { return }
+    happen(colony => colony.blow(wind))
+  }
+}
+
+// A panic here loses one event, and not everyone's nests.
+fn happen(event: pure fn(edit Colony) uses nothing) {
+  tasks.isolated(() => hub.change(event)) catch why { Log.line("an event was skipped: {why}") }
+}
