@@ -126,7 +126,7 @@ fn Colony.keep_blade(edit self, name: Name, blade: Blade) {
   edit bird = @bird_to_edit(name)
   bird.blade = blade
   bird.perch = blade.tip() else return
-  if Direction.all.any(way => bird.perch.next(way) is some(next) and not bird.view.has(next)) {
+  if bird.perch.neighbors().any(next => not bird.view.has(next)) {
     bird.view = View.around(bird.perch)
   }
 }

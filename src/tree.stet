@@ -78,6 +78,9 @@ pub fn Square.next(self, direction: Direction) -> Square? {
   Square.at(@row + direction.rows, @column + direction.columns)
 }
 
+// There are fewer than four at the edge of the grid.
+pub fn Square.neighbors(self) -> List<Square> { Direction.all.filter_map(way => @next(way)) }
+
 // Returns none unless the squares are side by side.
 pub fn Square.direction_to(self, other: Square) -> Direction? {
   Direction.all.first_where(direction => @next(direction) == other)

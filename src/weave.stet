@@ -109,9 +109,9 @@ pub fn Weave.is_crossing(self, square: Square) -> Bool { @stitches_at(square).si
 
 pub fn Weave.has(self, id: StrandId) -> Bool { @strands.any(strand => strand.id == id) }
 
-pub fn Weave.top_at(self, square: Square) -> StrandId? {
+pub fn Weave.top_at(self, square: Square) -> read Strand? {
   top = try @stitches_at(square).max_by(stitch => stitch.height)
-  @strands.first_where(strand => strand.stitches.has(top))?.id
+  @strands.first_where(strand => strand.stitches.has(top))
 }
 
 // Returns none if the stitch crosses nothing.

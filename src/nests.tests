@@ -1,0 +1,29 @@
+// For tests: nests, woven by the lines that a player would type.
+import ./cloth { dawn }
+import ./colony { Colony, Name }
+import ./commands
+import ./protocol
+
+// A room of 4 by 5 under the top left branch.
+pub const ring = "fetch start b4 down 5 right 6 up 4 wrap"
+
+// These zigzag through the ring's sides.
+pub const left_wall = "fetch start b3 s e o e s w u w s e o e s w u w done"
+pub const right_wall = "fetch start b11 s w o w s e u e s w o w s e u e done"
+
+// Plays a line, and returns the reply.
+pub fn play(edit colony: Colony, name: Name, line: Str) -> Text {
+  commands.run(edit colony, name, protocol.parse(line) catch e { panic("{e.reason}") })
+}
+
+// Ann weaves each line, which has to end in a strand that holds. Bo is there too.
+pub fn woven(lines: [Str]) -> Colony {
+  var colony = Colony(dawn)
+  expect colony.join("ann") and colony.join("bo")
+  for line in lines {
+    expect play(edit colony, "ann", line).contains("holds, with grip")
+  }
+
+  _ = colony.take_news()
+  colony
+}

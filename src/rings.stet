@@ -1,0 +1,108 @@
+// Finds the rings in the weave, and measures their walls. A ring is a room of empty squares that
+// grass and twigs close in on every side, with space for a bird.
+import ./strand { Strand }
+import ./tree { Direction, Square, columns, rows }
+import ./weave { Weave }
+
+// Crossings this close to a room count as part of its wall.
+const wall_depth = 2
+
+// The room's squares are in reading order. `thin_spots` is where one square of grass is all that
+// keeps out the open air.
+pub data Ring { room: List<Square>, thin_spots: List<Square> }
+
+fn is_empty(square: Square, weave: Weave) -> Bool {
+  not square.is_twig() and weave.stitches_at(square).is_empty()
+}
+
+// Whether the room is still empty, and still has no way out.
+pub fn is_closed(room: [Square], weave: Weave) -> Bool {
+  room.all(
+    square => is_empty(square, weave) and Direction.all.all(way => {
+      square.next(way) is some(next) and (not is_empty(next, weave) or room.has(next))
+    })
+  )
+}
+
+pub fn find(weave: Weave) -> List<Ring> {
+  var seen = Set<Square>(), open_air = Set<Square>(), rooms = List<List<Square>>()
+  for row in 0..rows {
+    for column in 0..columns {
+      square = Square { row, column }
+      if not is_empty(square, weave) or seen.has(square) { continue }
+      space = space_around(square, weave)
+      seen.add_all(space)
+      if space.any(part => part.neighbors().size < 4) {
+        open_air.add_all(space)
+      } else if fits_a_bird(space) {
+        rooms.push(space.keys().sorted_by(part => (part.row, part.column)))
+      }
+    }
+  }
+
+  rooms.map(room => Ring {
+    room,
+    thin_spots: rim(room).filter(square => {
+      square.neighbors().size < 4 or square.neighbors().any(next => open_air.has(next))
+    }),
+  })
+}
+
+// All the empty squares that can be reached from an empty one.
+fn space_around(start: Square, weave: Weave) -> Set<Square> {
+  var space = Set.of([start]), frontier: List<Square> = [start]
+  while frontier.pop() is some(square) {
+    for next in square.neighbors() {
+      if is_empty(next, weave) and space.add(next) { frontier.push(next) }
+    }
+  }
+
+  space
+}
+
+// A bird needs two squares by two. Anything narrower is just a gap in the weave.
+fn fits_a_bird(space: Set<Square>) -> Bool {
+  space.any(corner => [(0, 1), (1, 0), (1, 1)].all(((down, right)) => {
+    Square.at(corner.row + down, corner.column + right) is some(square) and space.has(square)
+  }))
+}
+
+// The squares of grass that line a closed room, in reading order.
+fn rim(room: [Square]) -> List<Square> {
+  inside = Set.of(room)
+  around = Set.of(room.flat_map(square => square.neighbors()))
+  around
+    .filter(square => not inside.has(square) and not square.is_twig())
+    .keys()
+    .sorted_by(square => (square.row, square.column))
+}
+
+// The strands that line a closed room.
+pub fn lining(room: [Square], weave: Weave) -> List<Strand> {
+  squares = Set.of(rim(room))
+  weave.strands.filter(strand => strand.stitches.any(stitch => squares.has(stitch.square)))
+}
+
+// The square that a room is known by, where a lodger sits.
+pub fn middle(room: [Square]) -> Square {
+  row = room.sum(square => Int(square.row)) / room.size
+  column = room.sum(square => Int(square.column)) / room.size
+  room.min_by(square => (square.row - row).abs() + (square.column - column).abs())
+    else panic("a room has squares")
+}
+
+pub fn Ring.distance(self, from: Square) -> Int {
+  @room.map(square => square.distance(from)).min() else panic("a room has squares")
+}
+
+pub fn Ring.crossings(self, weave: Weave) -> Int {
+  squares = Set.of(weave.strands.flat_map(strand => strand.stitches.map(stitch => stitch.square)))
+  squares.count(square => weave.is_crossing(square) and @distance(square) <= wall_depth)
+}
+
+// How many of the squares that line the room are green on top, and how many are dry.
+pub fn Ring.green_and_dry(self, weave: Weave, now: MonotonicTime) -> (Int, Int) {
+  tops = rim(@room).map(square => weave.top_at(square) else panic("a ring's rim is grass"))
+  dry = tops.count(strand => strand.is_dry(now))
+  (tops.size - dry, dry)
+}
