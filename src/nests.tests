@@ -27,3 +27,12 @@ pub fn woven(lines: [Str]) -> Colony {
   _ = colony.take_news()
   colony
 }
+
+// A room of 3 by 3, with a double wall that's bound on all three sides.
+pub const fine_nest: List<Text> = [
+  "fetch start b4 s 5 e 6 n 4 wrap",
+  "fetch start b3 s 6 e 8 n 5 wrap",
+  "fetch start b2 s e o u e s w o u w s e o u e done",
+  "fetch start b12 s w o u w s e o u e s w o u w done",
+  "fetch start i6 n o u n e s o u s e n o u n done",
+]

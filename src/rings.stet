@@ -4,8 +4,9 @@ import ./strand { Strand }
 import ./tree { Direction, Square, columns, rows }
 import ./weave { Weave }
 
-// Crossings this close to a room count as part of its wall.
-const wall_depth = 2
+// Crossings this close to a room count as part of its wall. That reaches the outer strand of a
+// double wall, whose binding has to turn on the inside.
+const wall_depth = 3
 
 // The room's squares are in reading order. `thin_spots` is where one square of grass is all that
 // keeps out the open air.
