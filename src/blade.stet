@@ -28,6 +28,7 @@ pub type Snag =
   | twig(Square)
   | own_blade(Square)
   | neighbors_blade(Square)
+  | home(Square)
   | not_empty(Square)
   | must_choose(Square)
   | nothing_to_cross(Square)
@@ -81,8 +82,18 @@ table course_toward(direction: Direction) -> Course {
   :left or :right => :across
 }
 
-// What a blade has to reckon with. `held` is the squares of the other birds' blades.
-pub data Surroundings { weave: read Weave, held: Set<Square>, now: MonotonicTime }
+// What a blade has to reckon with.
+pub data Surroundings {
+  weave: read Weave,
+  held: Set<Square>,           // by the other birds' blades
+  homes: Set<Square> = Set(),  // whose lodgers won't let this bird in
+  now: MonotonicTime,
+}
+
+fn Surroundings.check_is_free(self, square: Square) {
+  if @held.has(square) { fail Snag.neighbors_blade(square) }
+  if @homes.has(square) { fail Snag.home(square) }
+}
 
 // Wraps the tail around a twig, or leaves it loose on an empty square.
 pub fn Blade.start(edit self, square: Square, around: Surroundings) {
@@ -95,7 +106,7 @@ pub fn Blade.start(edit self, square: Square, around: Surroundings) {
     return
   }
 
-  if around.held.has(square) { fail Snag.neighbors_blade(square) }
+  around.check_is_free(square)
   if not around.weave.stitches_at(square).is_empty() { fail Snag.not_empty(square) }
   @stitches.push(Stitch { square, course: :across, height: 0 })  // The first step sets its course.
 }
@@ -133,7 +144,7 @@ pub fn Blade.thread(edit self, direction: Direction, side: Side?, around: Surrou
   if square.is_twig() { fail Snag.twig(square) }
   if @squares_left() <= 0 { fail Snag.used_up }
   if @stitches.any(stitch => stitch.square == square) { fail Snag.own_blade(square) }
-  if around.held.has(square) { fail Snag.neighbors_blade(square) }
+  around.check_is_free(square)
 
   stitch = stitch_at(square, course_toward(direction), side, around.weave)
   @turn(direction, around)

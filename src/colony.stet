@@ -2,8 +2,10 @@
 // `news`, for the hub to deliver.
 import ./blade { Blade, Grass, Snag, Surroundings }
 import ./picture { View }
+import ./rings { Ring, is_closed }
 import ./strand { Side, Strand, StrandId, numbers }
 import ./tree { Direction, Square, Twig }
+import ./visitors { Complaint, Visitor }
 import ./weave { Weave, grip_to_stay }
 import ./wind { Wind }
 
@@ -27,8 +29,17 @@ pub data Bird {
   shown: Fall? = none,  // the latest pull that this bird was shown
 }
 
-// What pulling a strand would bring down with it.
-pub data Fall { pulled: StrandId, others: List<Strand> }
+// A visitor who has moved in.
+pub data Lodger { visitor: Visitor, room: List<Square> }
+
+pub Lodger is Shown {
+  fn text(self) -> Text { "the {@visitor.title} at {rings.middle(@room)}" }
+}
+
+// What pulling a strand would bring down with it, and whose ring it would open.
+pub data Fall { pulled: StrandId, others: List<Strand>, homeless: List<Lodger> }
+
+pub fn Fall.is_harmless(self) -> Bool { @others.is_empty() and @homeless.is_empty() }
 
 pub data Forecast { wind: Wind, due: MonotonicTime }
 
@@ -38,10 +49,13 @@ pub type Colony {
   pub now: MonotonicTime,  // the hub sets this before each change
   pub readonly birds: Map<Name, Bird> = Map(),
   pub readonly weave: Weave = Weave(),
+  pub readonly lodgers: List<Lodger> = [],
   pub readonly forecast: Forecast? = none,
   last_id: StrandId = 0,
   news: List<News> = [],
 }
+  // **Every lodger lives in a closed ring.**
+  claim every lodger in @lodgers { is_closed(lodger.room, @weave) }
 
 pub fn Colony.new(now: MonotonicTime) -> Colony { Colony { now } }
 
@@ -108,6 +122,20 @@ pub fn Colony.fly(edit self, name: Name, to: Square) {
 
 // ## Weaving
 
+fn Colony.homeless_in(self, after: Weave) -> List<Lodger> {
+  @lodgers.filter(lodger => not is_closed(lodger.room, after))
+}
+
+// Every change to the weave comes through here, since it may turn a lodger out.
+fn Colony.set_weave(edit self, after: Weave) {
+  homeless = @homeless_in(after)
+  @lodgers = @lodgers.filter(lodger => is_closed(lodger.room, after))
+  @weave = after
+  for lodger in homeless {
+    @tell_everyone("Its home is disturbed, and {lodger} flies away.")
+  }
+}
+
 pub fn Colony.fetch(edit self, name: Name, grass: Grass) {
   blade = Blade(grass, @now)
   edit bird = @bird_to_edit(name)
@@ -131,15 +159,25 @@ fn Colony.keep_blade(edit self, name: Name, blade: Blade) {
   }
 }
 
-fn Colony.surroundings(self, name: Name) -> Surroundings {
+fn Colony.held(self, except: Name?) -> Set<Square> {
   var held = Set<Square>()
-  for other, bird in @birds {
-    if other != name and bird.blade is some(blade) {
+  for name, bird in @birds {
+    if name != except and bird.blade is some(blade) {
       for stitch in blade.stitches { held.add(stitch.square) }
     }
   }
 
-  Surroundings { weave: @weave, held, now: @now }
+  held
+}
+
+// A lodger keeps out everyone but the birds who lined its room, who may want to go on building.
+fn Colony.surroundings(self, name: Name) -> Surroundings {
+  var homes = Set<Square>()
+  for lodger in @lodgers {
+    if not @builders_of(lodger.room).has(name) { homes.extend(lodger.room) }
+  }
+
+  Surroundings { weave: @weave, held: @held(except: name), homes, now: @now }
 }
 
 pub fn Colony.start(edit self, name: Name, square: Square) {
@@ -191,12 +229,14 @@ fn Colony.release(edit self, name: Name, blade: Blade, tip: Twig?) -> Release {
   if grip < grip_to_stay { return Release { strand, grip, stays: false } }
 
   crossed = @weave.strands.filter(other => other.meets(strand))
-  if not @weave.add(strand) {
+  var after = copy @weave
+  if not after.add(strand) {
     panic("nothing can be woven into the squares of a held blade")
   }
 
   @last_id = strand.id
   @tell_weavers(crossed, except: name, "{name} weaves strand {strand.id} through")
+  @set_weave(after)
   Release { strand, grip, stays: true }
 }
 
@@ -213,17 +253,24 @@ pub fn Colony.tug(edit self, name: Name, id: StrandId) -> Fall {
 }
 
 fn Colony.fall_to(self, after: Weave, pulled: StrandId) -> Fall {
-  Fall { pulled, others: @weave.lost_in(after).filter(strand => strand.id != pulled) }
+  others = @weave.lost_in(after).filter(strand => strand.id != pulled)
+  Fall { pulled, others, homeless: @homeless_in(after) }
 }
 
 pub type Pull = pulled(Fall) | warned(Fall)
 
-// If anything else would fall, this is only a tug, unless the bird was last shown just that. A
+// If it would do any other harm, this is only a tug, unless the bird was last shown just that. A
 // neighbor may have anchored to the strand since then.
 pub fn Colony.pull(edit self, name: Name, id: StrandId) -> Pull {
   // **No surprises.** Any other strand that falls is one that the bird was shown, for this pull.
+  // So is any lodger who has to leave.
+  spec shown = (old self).shown_for(name, id)
   claim every strand in old @weave.strands {
-    @weave.has(strand.id) or strand.id == id or (old self).was_shown(name, id, strand)
+    @weave.has(strand.id) or strand.id == id or (shown is some(fall) and fall.others.has(strand))
+  }
+
+  claim every lodger in old @lodgers {
+    @lodgers.has(lodger) or (shown is some(fall) and fall.homeless.has(lodger))
   }
 
   // **My grass is mine,** while I'm here.
@@ -247,10 +294,10 @@ pub fn Colony.pull(edit self, name: Name, id: StrandId) -> Pull {
   if not @weave.has(id) { fail Refusal.no_such_strand }
   after = @weave.without(id)
   fall = @fall_to(after, id)
-  if not fall.others.is_empty() and @bird(name).shown != fall { return :warned(@tug(name, id)) }
+  if not fall.is_harmless() and @bird(name).shown != fall { return :warned(@tug(name, id)) }
 
   @tell_weavers(fall.others, except: name, "{name} pulls out strand {id}, which brings down")
-  @weave = after
+  @set_weave(after)
   :pulled(fall)
 }
 
@@ -258,11 +305,12 @@ fn Colony.is_guarded(self, strand: Strand, from: Name) -> Bool {
   strand.weaver != from and @is_here(strand.weaver)
 }
 
-spec fn Colony.was_shown(self, name: Name, pulled: StrandId, strand: Strand) -> Bool {
-  @birds.get(name) is some(bird)
-    and bird.shown is some(fall)
-    and fall.pulled == pulled
-    and fall.others.has(strand)
+spec fn Colony.shown_for(self, name: Name, pulled: StrandId) -> Fall? {
+  if @birds.get(name) is some(bird) and bird.shown is some(fall) and fall.pulled == pulled {
+    fall
+  } else {
+    none
+  }
 }
 
 // ## Wind
@@ -292,5 +340,53 @@ pub fn Colony.blow(edit self, wind: Wind) {
 
   @tell_everyone("A {wind.name} sweeps through the thorns. {toll}.")
   @tell_weavers(lost, except: none, "The {wind.name} took")
-  @weave = after
+  @set_weave(after)
+}
+
+// ## Visitors
+
+fn Colony.builders_of(self, room: [Square]) -> Set<Text> {
+  Set.of(rings.lining(room, @weave).map(strand => strand.weaver))
+}
+
+fn Colony.lodger_in(self, ring: Ring) -> read Lodger? {
+  @lodgers.first_where(lodger => lodger.room == ring.room)
+}
+
+// The visitor moves in if it has no complaints.
+fn Colony.visit(edit self, visitor: Visitor, ring: Ring) -> List<Complaint> {
+  complaints = visitor.inspect(ring, @weave, @held(except: none), @now)
+  if not complaints.is_empty() { return complaints }
+
+  if not is_closed(ring.room, @weave) { panic("the ring was found in this weave") }
+  @lodgers.push(Lodger { visitor, room: ring.room })
+  builders = @builders_of(ring.room).keys().sorted().join(" and ")
+  @tell_everyone(
+    "A {visitor.title} moves in at {rings.middle(ring.room)}, in the ring woven by {builders}!"
+  )
+  complaints
+}
+
+pub type Answer = no_ring | taken_by(Lodger) | verdict(List<Text>)
+
+// Calls a visitor to the nearest ring that the bird can see.
+pub fn Colony.sing(edit self, name: Name, visitor: Visitor) -> Answer {
+  bird = @bird(name)
+  in_view = rings.find(@weave).filter(ring => ring.room.any(square => bird.view.has(square)))
+  ring = in_view.min_by(ring => (ring.distance(bird.perch), @lodger_in(ring) is not none))
+    else return :no_ring
+  if @lodger_in(ring) is some(lodger) { return :taken_by(lodger) }
+  :verdict(visitor.verdict(ring, @visit(visitor, ring)))
+}
+
+// A visitor comes unasked to one of the empty rings, which `luck` picks, and tells its builders.
+pub fn Colony.drop_in(edit self, visitor: Visitor, luck: Size) {
+  vacant = rings.find(@weave).filter(ring => @lodger_in(ring) is none)
+  if vacant.is_empty() { return }
+
+  ring = vacant[luck % vacant.size]
+  verdict = visitor.verdict(ring, @visit(visitor, ring))
+  for builder in @builders_of(ring.room) {
+    for line in verdict { @tell(builder, line) }
+  }
 }

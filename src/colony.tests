@@ -1,4 +1,5 @@
 import ./cloth { dawn }
+import ./nests
 
 fn at(name: Str) -> Square { Square.parse(name) else panic("no such square") }
 
@@ -128,4 +129,61 @@ test "the wind takes what it warned of, and tells each weaver" {
     "A gust sweeps through the thorns. It carries off 3 strands.",
     "The gust took your strands 1, 2, 3.",
   ]
+}
+
+// A finch lives in ann's ring.
+fn with_finch() -> Colony {
+  var colony = nests.woven([nests.ring, nests.left_wall])
+  expect colony.sing("bo", :finch) is :verdict(_) and colony.lodgers.size == 1
+  expect colony.take_news()[0].line
+    == "A red-headed finch moves in at d7, in the ring woven by ann!"
+  colony
+}
+
+test "a ring takes one lodger" {
+  var colony = with_finch()
+  expect colony.sing("ann", :finch) is :taken_by(_)
+  colony.drop_in(:finch, 0)
+  expect colony.lodgers.size == 1 and colony.take_news().is_empty()
+}
+
+test "a visitor who drops in tells the builders why it won't stay" {
+  var colony = nests.woven([nests.ring])
+  colony.drop_in(:finch, 7)
+  news = colony.take_news()
+  expect colony.lodgers.is_empty() and news.all(item => item.to == "ann")
+  expect news[1].line == "  \"The walls have 0 crossings. I trust no fewer than 4.\""
+}
+
+test "a pull that would turn a lodger out is shown first" {
+  var colony = with_finch()
+  expect colony.pull("ann", 2) is :warned(fall)
+    and fall.others.is_empty()
+    and fall.homeless.size == 1
+  expect colony.pull("ann", 2) is :pulled(_) and colony.lodgers.is_empty()
+}
+
+test "a lodger who moved in after a tug is shown too" {
+  var colony = nests.woven([nests.ring, nests.left_wall])
+  _ = colony.tug("ann", 2)
+  colony.drop_in(:finch, 0)
+  expect colony.pull("ann", 2) is :warned(_)
+}
+
+test "only its builders can weave in a home, and the lodger then leaves" {
+  var colony = with_finch()
+  expect colony.begin("bo", "d7", []) fails Snag.home(_)
+  _ = nests.play(edit colony, "bo", "fetch start b2 s 3 done")
+  expect colony.lodgers.size == 1
+  _ = nests.play(edit colony, "ann", nests.right_wall)
+  expect colony.lodgers.is_empty()
+}
+
+test "a lodger stays through a wind that its ring stands, and not one that opens it" {
+  var colony = with_finch()
+  colony.blow(:gale)
+  expect colony.lodgers.size == 1
+  colony.now = dawn + 20m
+  colony.blow(:gale)
+  expect colony.lodgers.is_empty()
 }

@@ -53,7 +53,19 @@ pub fn Visitor.inspect(
   complaints
 }
 
-pub fn Visitor.explain(self, complaint: Complaint) -> Text {
+// What the visitor says about a ring, line by line.
+pub fn Visitor.verdict(self, ring: Ring, complaints: [Complaint]) -> List<Text> {
+  opening = "A {@title} tugs at the ring round {rings.middle(ring.room)}"
+  if complaints.is_empty() {
+    praise =
+      "{ring.room.size} snug squares, and walls that will stand a {@wind.name}. I'll take it."
+    return ["{opening}, and settles in.", "  \"{praise}\""]
+  }
+
+  ["{opening}, and flies off."] + complaints.map(complaint => "  \"{@explain(complaint)}\"")
+}
+
+fn Visitor.explain(self, complaint: Complaint) -> Text {
   match complaint {
     :cramped(room) => "I couldn't turn round in {room} squares. I need {@min_room}."
     :cavernous(room) => "I'd be cold in {room} squares. I want {@max_room} at most."

@@ -76,6 +76,7 @@ fn explain_snag(snag: Snag) -> Text {
     :twig(square) => "There's a twig at {square}. You can `wrap` round it, but not pass it."
     :own_blade(square) => "A blade can't cross itself, as it would at {square}."
     :neighbors_blade(square) => "A neighbor is still weaving at {square}."
+    :home(square) => "Someone lives at {square}, and pecks at you."
     :not_empty(square) => "There's grass at {square}. Start on a twig or an empty square."
     :must_choose(square) => "A strand crosses your way at {square}. Go `over` or `under`?"
     :nothing_to_cross(square) => "There's nothing to cross at {square}."
