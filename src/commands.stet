@@ -4,6 +4,7 @@ import ./help
 import ./protocol { Command }
 import ./pulling
 import ./sights
+import ./visitors { Visitor }
 import ./weaving
 
 pub fn run(edit colony: Colony, name: Name, command: Command) -> Text {
@@ -19,6 +20,13 @@ pub fn run(edit colony: Colony, name: Name, command: Command) -> Text {
     :wind => sights.forecast(colony, name)
     :tug(target) => pulling.tug(edit colony, name, target) catch e { weaving.explain_refusal(e) }
     :pull(target) => pulling.pull(edit colony, name, target) catch e { weaving.explain_refusal(e) }
+    :sing(none) => visitor_list()
+    :sing(some(visitor)) => match colony.sing(name, visitor) {
+      :no_ring =>
+        "You sing, but there's no ring in view. A ring closes in at least 2 by 2 empty squares."
+      :taken_by(lodger) => "You sing, and {lodger} joins in. That ring is taken."
+      :verdict(lines) => "You hang upside down, flap and sing.\n{lines.join("\n")}"
+    }
     :help => help.commands
     :who => "In the tree: {colony.birds.keys().sorted().map(bird => "{bird}").join(", ")}."
     :say(words) => {
@@ -27,4 +35,9 @@ pub fn run(edit colony: Colony, name: Name, command: Command) -> Text {
     }
     :quit => "You fly off."
   }
+}
+
+fn visitor_list() -> Text {
+  lines = Visitor.all.map(visitor => "  {visitor.name.pad_end(9)}{visitor.wishes()}")
+  "Call one to the nearest ring, as in `sing finch`. They want:\n{lines.join("\n")}"
 }

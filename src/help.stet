@@ -24,6 +24,7 @@ pub const commands = """
     strands             the strands near you, and their grip
     wind                the next wind, and which of your strands it would take
   COMPANY
+    sing, sing finch    list the visitors, or call one to the nearest ring
     who, say WORDS, quit
 
   GRIP   A strand gets 2 for each wrapped end, and 1 for each change between over
@@ -32,5 +33,8 @@ pub const commands = """
   GRASS  It dries 20 minutes after it's plucked. Then it won't bend or wrap.
   WIND   A breeze takes a strand with less than 3 grip, a gust 4, and a gale 5.
   They snap dry grass that runs over 10, 7 or 4 squares without a crossing.
+  RINGS  Visitors want a closed room, with crossings in its walls. A thin spot is
+  where one square of grass is all that keeps out the air.
   KEY    # twig   @ wrap   - | green   ~ : dry   = ! in a beak   x would fall
+         F L H P  a finch, lovebird, hen or falcon at home
   """

@@ -1,6 +1,7 @@
 // These tests run the real main on a simulated network and clock.
 import tasks
 import server/scenarios { checkpoint, close, send_sigterm, wait, write_bytes }
+import ./nests
 
 with scenarios
 
@@ -196,5 +197,51 @@ test "within five minutes a wind is announced, and takes what was forecast" {
     expect news.starts_with("* The leaves stir.") and news.ends_with("took your strand 4.\n")
     expect send("bo", "strands") == "There's no grass near you.\n"
     expect send("bo", "wind").ends_with("It would take nothing of yours.\n")
+  })
+}
+
+// ## Visitors
+
+test "a visitor says what's wrong, and moves in once that's mended" {
+  with_server(() => {
+    join(["ann", "bo"])
+    expect send("ann", "sing finch").starts_with("You sing, but there's no ring in view.")
+    _ = send("ann", nests.ring)
+    expect send("ann", "sing finch") == """
+      You hang upside down, flap and sing.
+      A red-headed finch tugs at the ring round d7, and flies off.
+        "The walls have 0 crossings. I trust no fewer than 4."
+        "Daylight shows through at c4 c10 d4 d10 e4 e10 f4 f10 g5 g6 g7 g8 g9. I can bear 8 such spots."
+
+      """
+
+    _ = send("bo", nests.left_wall)
+    expect send("ann", "sing finch").contains("and settles in.")
+    expect receive("bo")
+      == "* A red-headed finch moves in at d7, in the ring woven by ann and bo!\n"
+    expect send("bo", "look").contains("   F   ")
+    expect send("bo", "pull 2")
+      .contains("It would turn out the red-headed finch at d7.\nTo go ahead")
+  })
+}
+
+test "of two visitors who are called to one ring at once, one moves in" {
+  with_server(() => {
+    join(["ann", "bo"])
+    for line in [nests.ring, nests.left_wall, nests.right_wall] { _ = send("ann", line) }
+    (first, second) = simulate(
+      only: [],
+      () => tasks.all(() => send("ann", "sing finch"), () => send("bo", "sing lovebird")),
+    )
+    expect first.contains("settles in") != second.contains("settles in")
+  })
+}
+
+test "a visitor drops in unasked" {
+  with_server(() => {
+    join(["ann"])
+    _ = send("ann", nests.ring)
+    wait(2m)
+    expect receive("ann").contains("tugs at the ring round d7, and flies off.\n*   \"")
   })
 }

@@ -16,7 +16,11 @@ pub table Ink | across: u8 | upright: u8 {
 
 data Line { tail: Twig?, stitches: List<Stitch>, tip: Twig?, ink: Ink }
 
-pub type Picture { lines: List<Line> = [], tips: List<Square> = [] }
+pub type Picture {
+  lines: List<Line> = [],
+  tips: List<Square> = [],
+  lodgers: List<(Square, u8)> = [],
+}
 
 pub fn Picture.new() -> Picture { Picture {} }
 
@@ -28,6 +32,8 @@ pub fn Picture.add_blade(edit self, blade: Blade) {
   @lines.push(Line { tail: blade.tail, stitches: blade.stitches, tip: none, ink: :in_beak })
   if blade.tip() is some(tip) { @tips.push(tip) }
 }
+
+pub fn Picture.add_lodger(edit self, square: Square, mark: u8) { @lodgers.push((square, mark)) }
 
 // The part of the tree that a close-up shows.
 pub data View { top: Int, left: Int }
@@ -80,6 +86,7 @@ fn Picture.paint(self, step_x: Int, step_y: Int) -> Canvas {
   blank = List.filled(columns * step_x + 1, u8(' '))
   var canvas = Canvas { step_x, step_y, lines: List.filled(rows * step_y, blank) }
   canvas.paint_tree()
+  for (square, mark) in @lodgers { canvas.put(square, mark) }
 
   var middles = List<(Stitch, u8)>()
   for line in @lines {

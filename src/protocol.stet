@@ -2,6 +2,7 @@
 import ./blade { Grass }
 import ./strand { Side, StrandId }
 import ./tree { Direction, Square, columns }
+import ./visitors { Visitor }
 
 pub type Command =
   | steps(List<Step>)
@@ -11,6 +12,7 @@ pub type Command =
   | wind
   | tug(Target)
   | pull(Target)
+  | sing(Visitor?)
   | who
   | say(Text)
   | help
@@ -53,6 +55,8 @@ pub fn parse(line: Str) -> Command {
     ["wind"] => :wind
     ["tug", ..] => :tug(parse_target(words[1..]))
     ["pull", ..] => :pull(parse_target(words[1..]))
+    ["sing"] => :sing(none)
+    ["sing", word] => :sing(Visitor.from_name(word))
     ["help", ..] => :help
     ["who"] => :who
     ["say", _, ..] => :say(line.trim()["say".size..].trim())

@@ -28,11 +28,13 @@ fn find(colony: Colony, target: Target) -> StrandId {
 
 fn preview(colony: Colony, name: Name, fall: Fall) -> Text {
   picture = sights.falling(colony, name, fall.others.map(strand => strand.id) + [fall.pulled])
-  if fall.others.is_empty() {
-    return "{picture}\nNothing else would fall with strand {fall.pulled}."
+  others: Text = if fall.others.is_empty() {
+    "Nothing else would fall with strand {fall.pulled}."
+  } else {
+    "Pulling strand {fall.pulled} would bring down {by_weaver(fall.others)}."
   }
 
-  "{picture}\nPulling strand {fall.pulled} would bring down {by_weaver(fall.others)}."
+  ([picture, others] + fall.homeless.map(lodger => "It would turn out {lodger}.")).join("\n")
 }
 
 fn by_weaver(strands: [Strand]) -> Text {

@@ -2,17 +2,21 @@
 import tasks
 import ./colony { Colony }
 import ./hub
+import ./visitors { Visitor }
 import ./wind { Wind }
 
 const shortest_calm = 3m
 const longest_calm = 5m
 const warning_time = 30s
+const time_between_visits = 2m
 
 // Each entry is equally likely.
 const winds: List<Wind> = [:breeze, :breeze, :breeze, :gust, :gust, :gale]
 
 // Runs until the server stops.
-pub fn run() {
+pub fn run() { _ = tasks.all(send_winds, send_visitors) }
+
+fn send_winds() {
   loop {
     wind = winds[Random.below(winds.size)]
     calm = shortest_calm + Duration.from_ms(Random.below((longest_calm - shortest_calm).ms()))
@@ -21,6 +25,14 @@ pub fn run() {
     happen(colony => colony.warn_of(wind, warning_time))
     if tasks.sleep(warning_time) is not :woke { return }
     happen(colony => colony.blow(wind))
+  }
+}
+
+fn send_visitors() {
+  while tasks.sleep(time_between_visits) is :woke {
+    visitor = Visitor.all[Random.below(Visitor.all.size)]
+    luck = Random.below(1 << 32)
+    happen(colony => colony.drop_in(visitor, luck))
   }
 }
 

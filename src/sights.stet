@@ -1,6 +1,7 @@
 // What a bird sees.
 import ./colony { Colony, Forecast, Name }
 import ./picture { Ink, Picture }
+import ./rings
 import ./strand { Strand, StrandId, path_of }
 import ./weave { grip_to_stay }
 
@@ -9,6 +10,10 @@ fn picture_of(colony: Colony, falling: [StrandId] = []) -> Picture {
   for strand in colony.weave.strands {
     ink: Ink = if strand.is_dry(colony.now) { :dry } else { :green }
     picture.add_strand(strand, if falling.has(strand.id) { :falling } else { ink })
+  }
+
+  for lodger in colony.lodgers {
+    picture.add_lodger(rings.middle(lodger.room), lodger.visitor.mark)
   }
 
   for _, bird in colony.birds {

@@ -82,6 +82,7 @@ fn Visitor.explain(self, complaint: Complaint) -> Text {
 }
 
 pub fn Visitor.wishes(self) -> Text {
-  lining: Text = if @lining is :either { "" } else { ", {@lining.name} lining" }
-  "room {@min_room}-{@max_room}, {@crossings} crossings, {@thin_spots} thin spots, stands a {@wind.name}{lining}"
+  lining: Text = if @lining is :either { "" } else { ", {@lining.name}" }
+  thin: Text = if @thin_spots == 0 { "no" } else { "up to {@thin_spots}" }
+  "room {@min_room}-{@max_room}, {@crossings}+ crossings, {thin} thin spots, {@wind.name}-proof{lining}"
 }
