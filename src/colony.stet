@@ -26,7 +26,8 @@ pub data Bird {
   perch: Square = first_perch,
   view: View = View.around(first_perch),
   blade: Blade? = none,
-  shown: Fall? = none,  // the latest pull that this bird was shown
+  facing: Direction? = none,  // the way to the crossing that it was just asked about
+  shown: Fall? = none,        // the latest pull that this bird was shown
 }
 
 // A visitor who has moved in.
@@ -141,6 +142,7 @@ pub fn Colony.fetch(edit self, name: Name, grass: Grass) {
   edit bird = @bird_to_edit(name)
   if bird.blade?.tip() is not none { fail Refusal.beak_is_full }
   bird.blade = blade
+  bird.facing = none
 }
 
 pub fn Colony.drop(edit self, name: Name) {
@@ -153,6 +155,7 @@ fn Colony.blade_of(self, name: Name) -> Blade { @bird(name).blade else fail Refu
 fn Colony.keep_blade(edit self, name: Name, blade: Blade) {
   edit bird = @bird_to_edit(name)
   bird.blade = blade
+  bird.facing = none
   bird.perch = blade.tip() else return
   if bird.perch.neighbors().any(next => not bird.view.has(next)) {
     bird.view = View.around(bird.perch)
@@ -186,10 +189,13 @@ pub fn Colony.start(edit self, name: Name, square: Square) {
   @keep_blade(name, blade)
 }
 
-// With no direction, the blade goes straight on.
+// With no direction, the blade takes the crossing that the bird was asked about, or goes straight
+// on.
 pub fn Colony.thread(edit self, name: Name, direction: Direction?, side: Side?) {
   var blade = @blade_of(name)
-  blade.thread(direction else blade.straight_on(), side, @surroundings(name)) catch snag {
+  way = direction else @bird(name).facing else blade.straight_on()
+  blade.thread(way, side, @surroundings(name)) catch snag {
+    if snag is :must_choose(_) { @bird_to_edit(name).facing = way }
     if snag is :snaps(_) {
       blade.snap()
       @keep_blade(name, blade)

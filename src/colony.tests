@@ -36,6 +36,20 @@ test "a neighbor can anchor to my work, and I hear of it" {
     == [News { to: "ann", line: "bo weaves strand 4 through your strands 1, 2, 3." }]
 }
 
+test "the answer to `over or under?` takes that crossing, even round a corner" {
+  var colony = with_warps()
+  expect colony.begin("bo", "b2", [:down, :right]) fails Snag.must_choose(_)
+  colony.thread("bo", none, :under)
+  colony.thread("bo", none, :over)
+  expect colony.bird("bo").perch == at("c4")
+
+  // The question lapses once the blade moves.
+  colony.drop("bo")
+  expect colony.begin("bo", "b2", [:down, :right]) fails Snag.must_choose(_)
+  colony.thread("bo", :down, none)
+  expect colony.thread("bo", none, :under) fails Snag.nothing_to_cross(_)
+}
+
 test "a careless blade falls when it's let go" {
   var colony = with_warps()
   expect not colony.weave_across("bo", "d2", [:over, :over, :under]).stays
