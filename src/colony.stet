@@ -151,15 +151,13 @@ pub fn Colony.drop(edit self, name: Name) {
 
 fn Colony.blade_of(self, name: Name) -> Blade { @bird(name).blade else fail Refusal.no_blade }
 
-// The bird follows the tip of its blade. Its view stays still for as long as it can.
+// The bird follows the tip of its blade.
 fn Colony.keep_blade(edit self, name: Name, blade: Blade) {
   edit bird = @bird_to_edit(name)
   bird.blade = blade
   bird.facing = none
   bird.perch = blade.tip() else return
-  if bird.perch.neighbors().any(next => not bird.view.has(next)) {
-    bird.view = View.around(bird.perch)
-  }
+  bird.view = bird.view.following(bird.perch)
 }
 
 fn Colony.held(self, except: Name?) -> Set<Square> {

@@ -52,6 +52,19 @@ pub fn View.has(self, square: Square) -> Bool {
   @top <= square.row <= @bottom() and @left <= square.column <= @right()
 }
 
+// Scrolls just far enough to show what's next to a square, or jumps to it if it's out of sight.
+pub fn View.following(self, square: Square) -> View {
+  if not @has(square) { return View.around(square) }
+
+  var view = self
+  for next in square.neighbors() {
+    view.top += min(next.row - view.top, 0) + max(next.row - view.bottom(), 0)
+    view.left += min(next.column - view.left, 0) + max(next.column - view.right(), 0)
+  }
+
+  view
+}
+
 pub fn Picture.whole(self) -> Text {
   canvas = @paint(2, 1)
   tens = List.filled_by(columns, i => if i < 9 { " " } else { "{(i + 1) / 10}" })

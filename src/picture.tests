@@ -40,3 +40,16 @@ test "a close-up holds the square that it's around, even at the edge" (middle: S
   expect View.around(middle).has(middle)
   expect sample().close_up(View.around(middle)).lines().size == 18
 }
+
+test "a view that follows a square shows all round it, and scrolls by one at most" (
+  middle: Square,
+  square: Square,
+) {
+  before = View.around(middle)
+  after = before.following(square)
+  expect square.neighbors().all(next => after.has(next))
+  expect sample().close_up(after).lines().size == 18
+  if before.has(square) {
+    expect (after.top - before.top).abs() <= 1 and (after.left - before.left).abs() <= 1
+  }
+}
