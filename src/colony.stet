@@ -30,8 +30,8 @@ pub data Bird {
   shown: Fall? = none,        // the latest pull that this bird was shown
 }
 
-// A visitor who has moved in.
-pub data Lodger { visitor: Visitor, room: List<Square> }
+// A visitor who has moved in. `builders` wove the strands that lined its room at the time.
+pub data Lodger { visitor: Visitor, room: List<Square>, builders: List<Text> }
 
 pub Lodger is Shown {
   fn text(self) -> Text { "the {@visitor.title} at {rings.middle(@room)}" }
@@ -171,11 +171,11 @@ fn Colony.held(self, except: Name?) -> Set<Square> {
   held
 }
 
-// A lodger keeps out everyone but the birds who lined its room, who may want to go on building.
+// A lodger keeps out everyone but its room's builders, who may want to go on building.
 fn Colony.surroundings(self, name: Name) -> Surroundings {
   var homes = Set<Square>()
   for lodger in @lodgers {
-    if not @builders_of(lodger.room).has(name) { homes.extend(lodger.room) }
+    if not lodger.builders.has(name) { homes.extend(lodger.room) }
   }
 
   Surroundings { weave: @weave, held: @held(except: name), homes, now: @now }
@@ -349,8 +349,8 @@ pub fn Colony.blow(edit self, wind: Wind) {
 
 // ## Visitors
 
-fn Colony.builders_of(self, room: [Square]) -> Set<Text> {
-  Set.of(rings.lining(room, @weave).map(strand => strand.weaver))
+fn Colony.builders_of(self, room: [Square]) -> List<Text> {
+  Set.of(rings.lining(room, @weave).map(strand => strand.weaver)).keys().sorted()
 }
 
 fn Colony.lodger_in(self, ring: Ring) -> read Lodger? {
@@ -363,10 +363,10 @@ fn Colony.visit(edit self, visitor: Visitor, ring: Ring) -> List<Complaint> {
   if not complaints.is_empty() { return complaints }
 
   if not is_closed(ring.room, @weave) { panic("the ring was found in this weave") }
-  @lodgers.push(Lodger { visitor, room: ring.room })
-  builders = @builders_of(ring.room).keys().sorted().join(" and ")
+  builders = @builders_of(ring.room)
+  @lodgers.push(Lodger { visitor, room: ring.room, builders })
   @tell_everyone(
-    "A {visitor.title} moves in at {rings.middle(ring.room)}, in the ring woven by {builders}!"
+    "A {visitor.title} moves in at {rings.middle(ring.room)}, in the ring woven by {builders.join(" and ")}!"
   )
   complaints
 }

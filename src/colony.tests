@@ -187,9 +187,13 @@ test "a lodger who moved in after a tug is shown too" {
 test "only its builders can weave in a home, and the lodger then leaves" {
   var colony = with_finch()
   expect colony.begin("bo", "d7", []) fails Snag.home(_)
-  _ = nests.play(edit colony, "bo", "fetch start b2 s 3 done")
+
+  // Crossing its wall doesn't make a neighbor one of them.
+  expect nests.play(edit colony, "bo", "fetch start b11 s w o done").contains("holds")
+  expect nests.play(edit colony, "bo", "fetch start b12 s 2 w w o w").contains("pecks at you")
+  colony.drop("bo")
   expect colony.lodgers.size == 1
-  _ = nests.play(edit colony, "ann", nests.right_wall)
+  _ = nests.play(edit colony, "ann", "fetch start b8 s done")
   expect colony.lodgers.is_empty()
 }
 
