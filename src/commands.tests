@@ -1,0 +1,140 @@
+// Two birds play at random in one corner of a nest, and the rules are checked after every move.
+import random
+import ./blade { Grass }
+import ./cloth { ids, model_standing }
+import ./nests
+import ./protocol { Step }
+import ./strand { Side, Stitch, path_of }
+import ./tree { Direction, Square }
+import ./wind { Wind }
+import ./rings
+
+type Player = ann | bo
+data Spot { row: Int, column: Int } where 1 <= row <= 7 and 1 <= column <= 6
+
+type Move =
+  | begin(Grass, Spot)
+  | thread(Direction, Side)
+  | back
+  | finish
+  | tug(Spot)
+  | pull(Spot)
+  | sing(Visitor)
+  | rejoin
+  | blow(Wind)
+  | dry_out
+
+fn Spot.square(self) -> Square { Square { row: @row, column: @column } }
+
+fn step(edit colony: Colony, name: Name, steps: List<Step>) {
+  _ = run(edit colony, name, :steps(steps))
+}
+
+fn make_move(edit colony: Colony, name: Name, move: Move) {
+  match move {
+    :begin(grass, spot) => step(edit colony, name, [:fetch(grass), :start(spot.square())])
+    :thread(way, side) => {
+      // Each of these is refused unless it suits the square.
+      step(edit colony, name, [:thread(way, none)])
+      step(edit colony, name, [:thread(way, side)])
+    }
+    :back => step(edit colony, name, [:back])
+    :finish => {
+      step(edit colony, name, [:wrap(none)])
+      step(edit colony, name, [:done])
+    }
+    :tug(spot) => _ = run(edit colony, name, :tug(:on_top_at(spot.square())))
+    :pull(spot) => _ = run(edit colony, name, :pull(:on_top_at(spot.square())))
+    :sing(visitor) => _ = run(edit colony, name, :sing(visitor))
+    :rejoin => {
+      colony.leave(name)
+      expect colony.join(name)
+    }
+    :blow(wind) => {
+      forecast = colony.at_risk(wind, colony.now)
+      before = copy colony.weave
+      colony.blow(wind)
+      expect before.lost_in(colony.weave) == forecast
+    }
+    :dry_out => colony.now += 20m
+  }
+}
+
+fn check_rules(colony: Colony) {
+  strands = colony.weave.strands
+  expect ids(model_standing(strands)) == ids(strands)
+  expect Set.of(ids(strands)).size == strands.size
+
+  // A strand is unbroken, never meets itself, and is bent just where it turns.
+  for strand in strands {
+    path = path_of(strand.tail, strand.stitches, strand.tip)
+    expect every_step(path).size == path.size - 1
+    expect Set.of(strand.stitches.map(stitch => stitch.square)).size == strand.stitches.size
+    ways = every_step(path)
+    turns = List.filled_by(ways.size - 1, at => ways[at] != ways[at + 1]).count(is_turn => is_turn)
+    expect strand.stitches.count(stitch => stitch.course is :bent) == turns
+  }
+
+  // Blades count here too, and two of them never meet.
+  held = colony.birds.values().flat_map(bird => bird.blade?.stitches else List<Stitch>())
+  expect Set.of(held.map(stitch => stitch.square)).size == held.size
+  for square, here in (strands.flat_map(strand => strand.stitches) + held).group_by(
+    it => it.square
+  ) {
+    expect not square.is_twig() and here.size <= 2
+    if here is [one, other] {
+      expect one.height != other.height and one.course != other.course
+      expect one.course is not :bent and other.course is not :bent
+    }
+  }
+
+  rooms = rings.find(colony.weave).map(ring => ring.room)
+  for lodger in colony.lodgers {
+    expect rooms.has(lodger.room) and colony.lodgers.count(other => other.room == lodger.room) == 1
+  }
+}
+
+fn every_step(path: [Square]) -> List<Direction> {
+  List.filled_by(path.size - 1, at => path[at].direction_to(path[at + 1])).filter_map(way => way)
+}
+
+test "the rules hold whatever two birds do" (moves: List<(Player, Move)>) {
+  set_time_limit(120s)
+  var colony = nests.woven([nests.ring, nests.left_wall])
+  for (player, move) in moves {
+    name = Name(player.name)
+    make_move(edit colony, name, move)
+    check_rules(colony)
+  }
+
+  for command in [Command.tree, :look(none), :strands, :wind] {
+    _ = run(edit colony, "ann", command)
+  }
+}
+
+// Generated lists are too short to crowd the corner, so this plays one long game.
+test "the rules hold through a long game" {
+  set_time_limit(120s)
+  var colony = nests.woven([nests.ring, nests.left_wall]), luck = random.new(each(1, 2))
+  var most_strands = 0
+  for _ in 0..4_000 {
+    spot = Spot { row: 1 + luck.below(2) * luck.below(7), column: 1 + luck.below(6) }
+    move: Move = match luck.below(200) {
+      0..=39 => :begin(if luck.chance(0.9) { :green } else { :straw }, spot)
+      40..=159 => :thread(Direction.all[luck.below(4)], Side.all[luck.below(2)])
+      160..=164 => :back
+      165..=186 => :finish
+      187..=192 => :pull(Spot { ..spot, row: 2 })
+      193..=195 => :sing(:finch)
+      196..=197 => :rejoin
+      198 => :blow(Wind.all[luck.below(3)])
+      else => :dry_out
+    }
+
+    make_move(edit colony, Name(Player.all[luck.below(2)].name), move)
+    check_rules(colony)
+    most_strands = max(most_strands, colony.weave.strands.size)
+  }
+
+  expect most_strands >= 8
+}
