@@ -1,6 +1,5 @@
 // For tests: straight strands on a small loom, and a slow model of what stays up. The model is
 // written from the rules in README.md, and calls nothing in weave.stet.
-import arrays
 import ./strand { Stitch, Strand }
 import ./tree { Square, Twig }
 
@@ -56,7 +55,10 @@ fn strand_of(id: Int, ends: Ends, stitches: List<Stitch>) -> Strand {
 pub fn plain_weave(warp_ends: [Ends; loom_size]) -> Loom {
   odd = Thread { ends: :loose, is_over: [true, false, true, false] }
   even = Thread { ends: :loose, is_over: [false, true, false, true] }
-  Loom { warps: arrays.map(warp_ends, ends => Thread { ends }), wefts: [odd, even, odd, even] }
+  var warps = [Thread { ends: :loose }; loom_size]
+  for at, ends in warp_ends { warps[at].ends = ends }
+
+  Loom { warps, wefts: [odd, even, odd, even] }
 }
 
 pub fn ids(strands: [Strand]) -> List<Int> { strands.map(strand => strand.id).sorted() }

@@ -1,9 +1,12 @@
 #!/usr/bin/env python3
-"""Plays against the built server, over real sockets, with as many birds as it allows."""
+"""Plays against the built server, over real sockets, with a crowded tree and as many birds
+as it allows."""
 import os
 import socket
 import string
 import subprocess
+import threading
+import time
 
 PORT = int(os.environ["PORT"])
 MAX_BIRDS = 200
@@ -29,12 +32,50 @@ class Bird:
         raise AssertionError(f"the server hung up after {line!r}")
 
 
+def fill_tree(birds):
+    """Hangs warps from every branch, and weaves a short weft through each three of them."""
+    strands = 0
+    for twig, length, first in [("b", 7, 1), ("k", 7, 1), ("b", 8, 21), ("l", 8, 21)]:
+        for left in range(first, first + 16, 4):
+            bird = birds[strands]  # They take turns, since each bird's pace is limited.
+            for column in range(left + 1, left + 4):
+                reply = bird.ask(f"fetch start {twig}{column} s {length} done") + bird.ask("drop")
+                strands += "holds" in reply
+            for depth in range(1, length + 1):
+                sides = "o u o" if depth % 2 else "u o u"
+                line = f"fetch start {chr(ord(twig) + depth)}{left} e {sides} done"
+                strands += "holds" in bird.ask(line) + bird.ask("drop")
+    return strands
+
+
 def play():
     letters = string.ascii_lowercase
     birds = [Bird(letters[i // 26] + letters[i % 26]) for i in range(MAX_BIRDS)]
     assert birds[-1].company == MAX_BIRDS
-    for bird in birds:
-        assert bird.ask("say " + "a" * 500).startswith("You say")
+    with socket.create_connection(("127.0.0.1", PORT), timeout=60) as extra:
+        assert b"full" in extra.recv(1000)
+
+    strands = fill_tree(birds)
+    assert strands > 120, strands
+
+    # Everyone sends the costliest lines at once. The first takes about 1,250 steps.
+    shuttle = "fetch start s1 " + "e 15 back 15 " * 37 + "drop"
+    lines = [shuttle, "say " + "a" * 500, "wind", "sing hen", "tug 2", "tree", "strands"]
+    waits = []
+
+    def pester(bird):
+        for line in lines * 2:
+            began = time.monotonic()
+            assert bird.ask(line)
+            waits.append(time.monotonic() - began)
+
+    threads = [threading.Thread(target=pester, args=(bird,)) for bird in birds]
+    for thread in threads:
+        thread.start()
+    for thread in threads:
+        thread.join()
+    assert len(waits) == MAX_BIRDS * len(lines) * 2
+    print(f"{strands} strands, and the longest wait for a reply was {max(waits):.2f} s")
 
 
 command = [os.environ["PROGRAM"], "--listen", f"127.0.0.1:{PORT}"]
