@@ -160,7 +160,8 @@ fn Colony.keep_blade(edit self, name: Name, blade: Blade) {
   bird.view = bird.view.following(bird.perch)
 }
 
-fn Colony.held(self, except: Name?) -> Set<Square> {
+// The squares of the blades that are still in beaks.
+pub fn Colony.held(self, except: Name?) -> Set<Square> {
   var held = Set<Square>()
   for name, bird in @birds {
     if name != except and bird.blade is some(blade) {

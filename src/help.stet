@@ -1,10 +1,40 @@
 // What a player is told about how to play.
+import ./colony { Colony }
+import ./tree { Square }
 
-pub const welcome = """
-  To hang your first ring, type these two lines. `help` has the rest.
-    fetch start b4
-    down 5 right 6 up 4 wrap
+// Twigs with space for a first ring below them.
+const sites = [
+  Square { row: 1, column: 3 },
+  Square { row: 1, column: 23 },
+  Square { row: 10, column: 3 },
+  Square { row: 11, column: 20 },
+]
+
+// Suggests a first nest, in a place where nobody has woven yet.
+pub fn first_steps(colony: Colony) -> Text {
+  site = sites.first_where(site => is_clear_below(colony, site))
+    else return "The tree is busy. See it with `tree`, and type `help` for the rest."
+  beside = Square { ..site, column: site.column - 1 }
   """
+    Here's a first nest, a line at a time. `help` explains it, and has the rest.
+      fetch start {site}
+      down 5 right 6 up 4 wrap
+      fetch start {beside} s e o e s w u w s e o e s w u w done
+      sing finch
+    """
+}
+
+fn is_clear_below(colony: Colony, site: Square) -> Bool {
+  held = colony.held(except: none)
+  for row in site.row + 1..=site.row + 5 {
+    for column in site.column - 1..=site.column + 6 {
+      square = Square { row, column }
+      if held.has(square) or not colony.weave.stitches_at(square).is_empty() { return false }
+    }
+  }
+
+  true
+}
 
 pub const commands = """
   WEAVING   Several of these can share a line.

@@ -102,7 +102,7 @@ test "a shutdown says goodbye, and doesn't wait for an idle bird" {
 
 // ## Weaving
 
-test "the ring that the welcome suggests stays up, and a neighbor sees it" {
+test "a ring stays up, and a neighbor sees it" {
   with_server(() => {
     join(["ann", "bo"])
     expect send("ann", "fetch start b4")

@@ -33,7 +33,8 @@ fn leave(name: Name) {
 pub fn handle_connection(edit connection: listener.Connection) {
   connection.send("The Weaverbird Colony. What's your name?\n")
   member = join(edit connection)
-  connection.send("Welcome to the thorn tree, {member.name}.\n{help.welcome}\n")
+  advice = hub.change(colony => help.first_steps(colony))
+  connection.send("Welcome to the thorn tree, {member.name}.\n{advice}\n")
   connection.idle_timeout = max_idle_time
 
   var turns = Bucket.full(pace, Clock.monotonic())
