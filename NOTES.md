@@ -13,3 +13,18 @@
 5. While I'm in the tree, nobody else pulls my strands, or weaves through the blade in my beak.
 6. Dry grass never takes a bend or a wrap.
 7. A visitor moves in only to a closed ring that suits it, and otherwise says truly what's wrong.
+
+## Other rules
+- A line of steps stops at the first one that's refused, and keeps those before it. A line with a word that isn't understood does nothing.
+- A bare `over` or `under` takes the crossing that the bird was just asked about, or else the one straight ahead.
+- A loose tail starts on an empty square. A tip may end on a crossing.
+- A blade in a beak holds nothing up, and the wind doesn't touch it. It's lost when its bird leaves.
+- A blade that snaps stays in the beak, as long as it was when it broke.
+- A preview stops counting once what would fall has changed, so the next pull shows it afresh.
+- Pulling your own strand may bring down a neighbor's, who is then told.
+- The edge of the grid isn't a wall, and a wall between two closed spaces isn't thin. Crossings within 3 squares of a room count as its walls'.
+- A visitor won't move in while a blade is in the room. A lodger stays until its room is opened, widened or woven into, however its walls age.
+- Only the birds whose strands lined a room when its lodger moved in can weave inside it.
+- A name is 1 to 16 letters, in any case. A line is at most 512 bytes, with no control characters.
+- The tree holds 200 connections. One is closed after 30 minutes without a line, or one minute before it has a name.
+- After a burst of 100 lines, a bird's lines are taken at 10 a second. A bird that's 64 KB behind with its news misses some, and is told so.
