@@ -39,13 +39,7 @@ fn Index.add_all(edit self, added: [Stitch]) {
     @has(stitch) == (added.has(stitch) or (old self).has(stitch))
   }
 
-  for at, next in added {
-    invariant every stitch: Stitch {
-      @has(stitch) == (added[..at].has(stitch) or (old self).has(stitch))
-    }
-
-    @add(next)
-  }
+  for next in added { @add(next) }
 }
 
 spec fn is_part_of(stitch: Stitch, strands: [Strand]) -> Bool {
@@ -137,8 +131,6 @@ fn changes(sides: [Side]) -> Int {
 
   var count = 0
   for at in 1..sides.size {
-    invariant count == changes_in(sides[..min(at, sides.size)])
-
     if sides[at] != sides[at - 1] { count += 1 }
   }
 
@@ -175,7 +167,6 @@ pub fn hang(strands: [Strand]) -> Weave {
 
   var weave = Weave(), waiting = copy strands
   loop {
-    invariant every strand in weave.strands { strands.has(strand) }
     invariant every strand in waiting { strands.has(strand) }
     invariant every strand in strands { weave.strands.has(strand) or waiting.has(strand) }
 
@@ -197,11 +188,6 @@ fn Weave.add_each(edit self, strands: [Strand]) -> List<Strand> {
 
   var loose = List<Strand>()
   for at, next in strands {
-    invariant every strand in @strands { (old @strands).has(strand) or strands.has(strand) }
-    invariant every strand in old @strands { @strands.has(strand) }
-    invariant every strand in loose { strands.has(strand) }
-    invariant every strand in strands[..at] { @strands.has(strand) or loose.has(strand) }
-    invariant loose.size <= at
     invariant if loose.size == at {
       every strand in loose { not can_hang(strand, @strands) }
     }
@@ -241,12 +227,7 @@ proof fn none_among_first(weave: Weave, group: [Strand], count: Int) {
   claim every at in 0..count { not group.has(weave.strands[at]) }
   decreases count
 
-  if count > 0 {
-    none_among_first(weave, group, count - 1)
-    if group.has(weave.strands[count - 1]) {
-      no_grip_without_touching(weave.strands[count - 1], weave.strands[..count - 1])
-    }
-  }
+  if count > 0 { none_among_first(weave, group, count - 1) }
 }
 
 pub spec fn is_adrift(group: [Strand], strands: [Strand]) -> Bool {
@@ -261,12 +242,4 @@ pub spec fn touches(a: Strand, b: Strand) -> Bool {
   any mine in a.stitches {
     any theirs in b.stitches { mine.square == theirs.square }
   }
-}
-
-proof fn no_grip_without_touching(strand: Strand, holders: [Strand]) {
-  require strand.tail is none and strand.tip is none
-  require every holder in holders { not touches(strand, holder) }
-  claim grip_on(strand, holders) == 0
-
-  prove every stitch in strand.stitches { side_on(stitch, holders) is none }
 }
