@@ -6,7 +6,7 @@ import ./rings { Ring, is_closed }
 import ./strand { Side, Strand, StrandId, numbers }
 import ./tree { Direction, Square, Twig }
 import ./visitors { Complaint, Visitor }
-import ./weave { Weave, grip_to_stay }
+import ./weave { Weave, can_hang, grip_on, grip_to_stay }
 import ./wind { Wind }
 
 pub type Name = Text where is_name(it)
@@ -278,6 +278,11 @@ pub fn Colony.pull(edit self, name: Name, id: StrandId) -> Pull {
     @lodgers.has(lodger) or (shown is some(fall) and fall.homeless.has(lodger))
   }
 
+  // **Nothing falls without a cause.**
+  claim every strand in old @weave.strands {
+    strand.id == id or @weave.strands.has(strand) or not can_hang(strand, @weave.strands)
+  }
+
   // **My grass is mine,** while I'm here.
   claim every strand in old @weave.strands {
     if strand.id == id and strand.weaver != name and (old self).is_here(strand.weaver) {
@@ -335,6 +340,8 @@ pub fn Colony.warn_of(edit self, wind: Wind, after: Duration) {
 }
 
 pub fn Colony.blow(edit self, wind: Wind) {
+  claim every strand in @weave.strands { grip_on(strand, @weave.strands) >= wind.force }
+
   after = wind.blow(@weave, @now)
   lost = @weave.lost_in(after)
   toll: Text = if lost.is_empty() {

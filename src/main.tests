@@ -89,6 +89,27 @@ test "a bird that stops reading misses news, and holds nobody up" {
   })
 }
 
+test "a flood of lines is paced, and all of it is answered" {
+  with_server(() => {
+    join(["ann"])
+    early = send("ann", "who\n".repeat(150)).count("In the tree")
+    wait(10s)
+    expect 100 <= early < 120 and early + receive("ann").count("In the tree") == 150
+  })
+}
+
+test "a blade dries in an idle bird's beak, and then the bird dozes off" {
+  with_server(() => {
+    join(["ann"])
+    expect send("ann", "fetch").contains("squares of green grass")
+    wait(21m)
+    _ = receive("ann")
+    expect send("ann", "look").contains("squares of dry grass")
+    wait(31m)
+    expect receive("ann").ends_with("you doze off.\n")
+  })
+}
+
 test "a shutdown says goodbye, and doesn't wait for an idle bird" {
   with_server(() => {
     join(["ann"])

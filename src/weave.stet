@@ -101,7 +101,11 @@ pub fn Weave.stitches_at(self, square: Square) -> [Stitch] { @index.squares.get(
 
 pub fn Weave.is_crossing(self, square: Square) -> Bool { @stitches_at(square).size > 1 }
 
-pub fn Weave.has(self, id: StrandId) -> Bool { @strands.any(strand => strand.id == id) }
+pub fn Weave.has(self, id: StrandId) -> Bool {
+  claim result == any strand in @strands { strand.id == id }
+
+  @strands.any(strand => strand.id == id)
+}
 
 pub fn Weave.top_at(self, square: Square) -> read Strand? {
   top = try @stitches_at(square).max_by(stitch => stitch.height)
