@@ -58,6 +58,9 @@ pub type Colony {
   // **Every lodger lives in a closed ring.**
   claim every lodger in @lodgers { is_closed(lodger.room, @weave) }
 
+  // **Only a pull or a wind takes a strand.** Their own claims say which.
+  claim every pub method except [pull, blow] { (old @weave.strands).is_prefix_of(@weave.strands) }
+
 pub fn Colony.new(now: MonotonicTime) -> Colony { Colony { now } }
 
 // ## News
@@ -129,6 +132,8 @@ fn Colony.homeless_in(self, after: Weave) -> List<Lodger> {
 
 // Every change to the weave comes through here, since it may turn a lodger out.
 fn Colony.set_weave(edit self, after: Weave) {
+  claim identical(@weave, after)
+
   homeless = @homeless_in(after)
   @lodgers = @lodgers.filter(lodger => is_closed(lodger.room, after))
   @weave = after
@@ -228,6 +233,9 @@ pub fn Colony.let_go(edit self, name: Name) -> Release {
 }
 
 fn Colony.release(edit self, name: Name, blade: Blade, tip: Twig?) -> Release {
+  claim @weave.strands
+    == if result.stays { old @weave.strands + [result.strand] } else { old @weave.strands }
+
   @bird_to_edit(name).blade = none
   strand = blade.into_strand(@last_id + 1, name, tip)
   grip = @weave.grip(strand)

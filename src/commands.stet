@@ -8,6 +8,9 @@ import ./visitors { Visitor }
 import ./weaving
 
 pub fn run(edit colony: Colony, name: Name, command: Command) -> Text {
+  // **No command but `pull` takes a strand.**
+  claim command is :pull(_) or (old colony.weave.strands).is_prefix_of(colony.weave.strands)
+
   match command {
     :steps(steps) => weaving.run(edit colony, name, steps)
     :look(place) => {

@@ -60,6 +60,15 @@ fn make_move(edit colony: Colony, name: Name, move: Move) {
   }
 }
 
+fn make_checked_move(edit colony: Colony, name: Name, move: Move) {
+  before = copy colony.weave.strands
+  make_move(edit colony, name, move)
+  check_rules(colony)
+  if move is not :pull(_) | :blow(_) {
+    expect colony.weave.strands.first_items(before.size) == before
+  }
+}
+
 fn check_rules(colony: Colony) {
   strands = colony.weave.strands
   expect ids(model_standing(strands)) == ids(strands)
@@ -103,8 +112,7 @@ test "the rules hold whatever two birds do" (moves: List<(Player, Move)>) {
   var colony = nests.woven([nests.ring, nests.left_wall])
   for (player, move) in moves {
     name = Name(player.name)
-    make_move(edit colony, name, move)
-    check_rules(colony)
+    make_checked_move(edit colony, name, move)
   }
 
   for command in [Command.tree, :look(none), :strands, :wind] {
@@ -131,8 +139,7 @@ test "the rules hold through a long game" {
       else => :dry_out
     }
 
-    make_move(edit colony, Name(Player.all[luck.below(2)].name), move)
-    check_rules(colony)
+    make_checked_move(edit colony, Name(Player.all[luck.below(2)].name), move)
     most_strands = max(most_strands, colony.weave.strands.size)
   }
 
