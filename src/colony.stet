@@ -3,7 +3,7 @@
 import ./blade { Blade, Grass, Snag, Surroundings }
 import ./picture { View }
 import ./rings { Ring, is_closed }
-import ./strand { Side, Strand, StrandId, numbers }
+import ./strand { Side, Strand, StrandId, has_distinct_ids, numbers }
 import ./tree { Direction, Square, Twig }
 import ./visitors { Complaint, Visitor }
 import ./weave { Weave, can_hang, grip_on, grip_to_stay }
@@ -58,8 +58,19 @@ pub type Colony {
   // **Every lodger lives in a closed ring.**
   claim every lodger in @lodgers { is_closed(lodger.room, @weave) }
 
+  // A number names one strand.
+  claim every strand in @weave.strands { strand.id <= @last_id }
+  claim has_distinct_ids(@weave.strands)
+
   // **Only a pull or a wind takes a strand.** Their own claims say which.
   claim every pub method except [pull, blow] { (old @weave.strands).is_prefix_of(@weave.strands) }
+
+  // **Only a tug or a pull counts as a preview.**
+  claim every pub method except [tug, pull] {
+    every name, bird in @birds {
+      bird.shown is none or ((old @birds).get(name) is some(was) and was.shown == bird.shown)
+    }
+  }
 
 pub fn Colony.new(now: MonotonicTime) -> Colony { Colony { now } }
 
@@ -132,6 +143,8 @@ fn Colony.homeless_in(self, after: Weave) -> List<Lodger> {
 
 // Every change to the weave comes through here, since it may turn a lodger out.
 fn Colony.set_weave(edit self, after: Weave) {
+  proved require has_distinct_ids(after.strands)
+  proved require every strand in after.strands { strand.id <= @last_id }
   claim identical(@weave, after)
 
   homeless = @homeless_in(after)
@@ -257,7 +270,15 @@ fn Colony.release(edit self, name: Name, blade: Blade, tip: Twig?) -> Release {
 
 // Works out what pulling a strand would do, and remembers that the bird was shown it.
 pub fn Colony.tug(edit self, name: Name, id: StrandId) -> Fall {
-  claim identical(@weave, old @weave)
+  claim identical(@weave, old @weave) and identical(@lodgers, old @lodgers)
+  claim succeeds == @weave.has(id)
+
+  // **A preview lists all that would fall,** and nothing else.
+  claim if succeeds {
+    result.pulled == id and @is_told_by(result, @weave.without(id))
+  }
+
+  claim if succeeds { @shown_for(name, id) == result }
 
   if not @weave.has(id) { fail Refusal.no_such_strand }
   fall = @fall_to(@weave.without(id), id)
@@ -265,7 +286,21 @@ pub fn Colony.tug(edit self, name: Name, id: StrandId) -> Fall {
   fall
 }
 
+// Whether a fall lists just what's lost when the weave becomes `after`.
+spec fn Colony.is_told_by(self, fall: Fall, after: Weave) -> Bool {
+  (every strand: Strand {
+    fall.others.has(strand)
+      == (@weave.strands.has(strand) and strand.id != fall.pulled and not after.strands.has(strand))
+  })
+    and every lodger: Lodger {
+      fall.homeless.has(lodger) == (@lodgers.has(lodger) and not is_closed(lodger.room, after))
+    }
+}
+
 fn Colony.fall_to(self, after: Weave, pulled: StrandId) -> Fall {
+  proved require every strand in after.strands { @weave.strands.has(strand) }
+  claim result.pulled == pulled and @is_told_by(result, after)
+
   others = @weave.lost_in(after).filter(strand => strand.id != pulled)
   Fall { pulled, others, homeless: @homeless_in(after) }
 }
@@ -279,7 +314,9 @@ pub fn Colony.pull(edit self, name: Name, id: StrandId) -> Pull {
   // So is any lodger who has to leave.
   spec shown = (old self).shown_for(name, id)
   claim every strand in old @weave.strands {
-    @weave.has(strand.id) or strand.id == id or (shown is some(fall) and fall.others.has(strand))
+    @weave.strands.has(strand)
+      or strand.id == id
+      or (shown is some(fall) and fall.others.has(strand))
   }
 
   claim every lodger in old @lodgers {
@@ -298,10 +335,20 @@ pub fn Colony.pull(edit self, name: Name, id: StrandId) -> Pull {
     }
   }
 
+  // It's refused only for that, or if there's no such strand.
+  claim succeeds == any strand in old @weave.strands {
+    strand.id == id and (strand.weaver == name or not (old self).is_here(strand.weaver))
+  }
+
   claim if succeeds and result is :pulled(_) {
-    not @weave.has(id)
+    not @weave.has(id) and @weave.strands == (old @weave).without(id).strands
   } else {
     identical(@weave, old @weave)
+  }
+
+  // A warning is a tug, and is never the same as the one before.
+  claim if succeeds and result is :warned(fall) {
+    @shown_for(name, id) == fall and shown != fall and @is_told_by(fall, @weave.without(id))
   }
 
   if @weave.strands.first_where(strand => strand.id == id and @is_guarded(strand, name))

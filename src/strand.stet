@@ -41,6 +41,12 @@ pub fn Strand.meets(self, other: Strand) -> Bool {
   @stitches.any(stitch => other.has(stitch.square))
 }
 
+pub spec fn has_distinct_ids(strands: [Strand]) -> Bool {
+  every one in strands {
+    every other in strands { one.id != other.id or one == other }
+  }
+}
+
 // The squares from one end to the other, with the twigs.
 pub fn path_of(tail: Twig?, stitches: [Stitch], tip: Twig?) -> List<Square> {
   var path = stitches.map(stitch => stitch.square)

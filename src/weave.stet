@@ -214,6 +214,10 @@ pub fn Weave.without(self, id: StrandId) -> Weave {
 
 // The strands that are here and not in `after`, oldest first.
 pub fn Weave.lost_in(self, after: Weave) -> List<Strand> {
+  claim every strand: Strand {
+    result.has(strand) == (@strands.has(strand) and not after.has(strand.id))
+  }
+
   @strands.filter(strand => not after.has(strand.id)).sorted_by(strand => strand.id)
 }
 
