@@ -1,6 +1,6 @@
 // The blade in a bird's beak, which is threaded one square at a time. It holds nothing up until
 // it's let go, and becomes a strand.
-import ./strand { Course, Side, Stitch, Strand, StrandId }
+import ./strand { Course, Side, Stitch, Strand, StrandId, is_unbroken, keeps_to_fresh_air }
 import ./tree { Direction, Square, Twig }
 import ./weave { Weave }
 
@@ -18,6 +18,7 @@ pub type Blade {
   pub readonly tail: Twig? = none,
   pub readonly stitches: List<Stitch> = [],
 }
+  claim is_unbroken(@tail, @stitches, none) and keeps_to_fresh_air(@stitches)
 
 // Why a step can't be taken.
 pub type Snag =
@@ -184,6 +185,7 @@ fn Blade.turn(edit self, direction: Direction, around: Surroundings) {
 // it's the twig ahead, or else the only one in reach.
 pub fn Blade.reach_twig(edit self, direction: Direction?, around: Surroundings) -> Twig {
   claim if around.now >= @dries_at { fails }
+  claim if succeeds { is_unbroken(@tail, @stitches, result) }
 
   @check_is_threaded()
   if @is_dry(around.now) { fail Snag.too_dry_to_wrap }

@@ -3,7 +3,7 @@
 import ./blade { Blade, Grass, Snag, Surroundings }
 import ./picture { View }
 import ./rings { Ring, is_closed }
-import ./strand { Side, Strand, StrandId, has_distinct_ids, numbers }
+import ./strand { Side, Strand, StrandId, has_distinct_ids, is_unbroken, numbers }
 import ./tree { Direction, Square, Twig }
 import ./visitors { Complaint, Visitor }
 import ./weave { Weave, can_hang, grip_on, grip_to_stay }
@@ -57,6 +57,9 @@ pub type Colony {
 }
   // **Every lodger lives in a closed ring.**
   claim every lodger in @lodgers { is_closed(lodger.room, @weave) }
+
+  // **Every strand is in one piece,** from the twig at its tail to the twig at its tip.
+  claim every strand in @weave.strands { strand.is_whole() }
 
   // A number names one strand.
   claim every strand in @weave.strands { strand.id <= @last_id }
@@ -144,7 +147,7 @@ fn Colony.homeless_in(self, after: Weave) -> List<Lodger> {
 // Every change to the weave comes through here, since it may turn a lodger out.
 fn Colony.set_weave(edit self, after: Weave) {
   proved require has_distinct_ids(after.strands)
-  proved require every strand in after.strands { strand.id <= @last_id }
+  proved require every strand in after.strands { strand.id <= @last_id and strand.is_whole() }
   claim identical(@weave, after)
 
   homeless = @homeless_in(after)
@@ -246,6 +249,7 @@ pub fn Colony.let_go(edit self, name: Name) -> Release {
 }
 
 fn Colony.release(edit self, name: Name, blade: Blade, tip: Twig?) -> Release {
+  proved require blade.stitches.size > 0 and is_unbroken(blade.tail, blade.stitches, tip)
   claim @weave.strands
     == if result.stays { old @weave.strands + [result.strand] } else { old @weave.strands }
 

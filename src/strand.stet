@@ -1,5 +1,5 @@
 // A blade of grass that has been woven. A strand never changes: it stays as it is, or it falls.
-import ./tree { Square, Twig }
+import ./tree { Square, Twig, are_side_by_side }
 
 pub type StrandId = Int
 
@@ -39,6 +39,38 @@ pub fn Strand.has(self, square: Square) -> Bool { @stitches.any(stitch => stitch
 
 pub fn Strand.meets(self, other: Strand) -> Bool {
   @stitches.any(stitch => other.has(stitch.square))
+}
+
+// The square is beside this stitch, and in line with it unless it's bent.
+pub spec fn Stitch.runs_to(self, square: Square) -> Bool {
+  are_side_by_side(@square, square) and match @course {
+    :across => square.row == @square.row
+    :upright => square.column == @square.column
+    :bent => true
+  }
+}
+
+// Each stitch runs to the next, and each wrapped end runs to its twig.
+pub spec fn is_unbroken(tail: Twig?, stitches: [Stitch], tip: Twig?) -> Bool {
+  if stitches.size == 0 { return tip is none }
+  if tail is some(twig) and not stitches[0].runs_to(twig) { return false }
+  if tip is some(twig) and not stitches[stitches.size - 1].runs_to(twig) { return false }
+  every at in 1..stitches.size {
+    stitches[at - 1].runs_to(stitches[at].square) and stitches[at].runs_to(stitches[at - 1].square)
+  }
+}
+
+// It never passes through a twig, or through one square twice.
+pub spec fn keeps_to_fresh_air(stitches: [Stitch]) -> Bool {
+  every at, stitch in stitches {
+    not stitch.square.is_twig()
+      and every earlier in 0..at { stitches[earlier].square != stitch.square }
+  }
+}
+
+// A real piece of grass could lie like this.
+pub spec fn Strand.is_whole(self) -> Bool {
+  @stitches.size > 0 and is_unbroken(@tail, @stitches, @tip) and keeps_to_fresh_air(@stitches)
 }
 
 pub spec fn has_distinct_ids(strands: [Strand]) -> Bool {

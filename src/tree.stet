@@ -59,6 +59,11 @@ pub fn Square.distance(self, other: Square) -> Int {
   max((@row - other.row).abs(), (@column - other.column).abs())
 }
 
+pub spec fn are_side_by_side(a: Square, b: Square) -> Bool {
+  (a.row == b.row and (a.column == b.column + 1 or b.column == a.column + 1))
+    or (a.column == b.column and (a.row == b.row + 1 or b.row == a.row + 1))
+}
+
 pub table Direction | letter: Str | rows: Int | columns: Int {
   up                | "n"         | -1        | 0
   down              | "s"         | 1         | 0
@@ -75,6 +80,8 @@ pub table Direction.opposite(self) -> Direction {
 
 // Returns none at the edge of the grid.
 pub fn Square.next(self, direction: Direction) -> Square? {
+  claim if result is some(next) { are_side_by_side(self, next) }
+
   Square.at(@row + direction.rows, @column + direction.columns)
 }
 

@@ -221,6 +221,21 @@ pub fn Weave.lost_in(self, after: Weave) -> List<Strand> {
   @strands.filter(strand => not after.has(strand.id)).sorted_by(strand => strand.id)
 }
 
+// **Every strand leads back to a twig,** through strands that it crosses, that those cross, and so
+// on.
+pub proof fn every_strand_leads_to_a_twig(weave: Weave) {
+  claim every at in 0..weave.strands.size { leads_to_twig(weave.strands, at) }
+}
+
+pub spec fn leads_to_twig(strands: [Strand], at: Int) -> Bool {
+  decreases at
+
+  0 <= at < strands.size
+    and (strands[at].tail is not none or strands[at].tip is not none or any earlier in 0..at {
+      touches(strands[at], strands[earlier]) and leads_to_twig(strands, earlier)
+    })
+}
+
 // **Nothing hangs in midair.** Take any group of strands that has no wrap and touches no strand
 // outside it. However well they're woven together, none of them is in the tree.
 pub proof fn no_group_holds_itself_up(weave: Weave, group: [Strand]) {
