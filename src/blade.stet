@@ -1,6 +1,6 @@
 // The blade in a bird's beak, which is threaded one square at a time. It holds nothing up until
 // it's let go, and becomes a strand.
-import ./strand { Course, Side, Stitch, Strand, StrandId, is_unbroken, keeps_to_fresh_air }
+import ./strand { Course, Side, Stitch, Strand, StrandId, follows, is_unbroken, keeps_to_fresh_air }
 import ./tree { Direction, Square, Twig }
 import ./weave { Weave }
 
@@ -91,6 +91,10 @@ pub data Surroundings {
   now: MonotonicTime,
 }
 
+spec fn Surroundings.is_free(self, square: Square) -> Bool {
+  not @held.has(square) and not @homes.has(square)
+}
+
 fn Surroundings.check_is_free(self, square: Square) {
   if @held.has(square) { fail Snag.neighbors_blade(square) }
   if @homes.has(square) { fail Snag.home(square) }
@@ -99,6 +103,9 @@ fn Surroundings.check_is_free(self, square: Square) {
 // Wraps the tail around a twig, or leaves it loose on an empty square.
 pub fn Blade.start(edit self, square: Square, around: Surroundings) {
   claim if around.now >= @dries_at { @tail == old @tail }
+  claim if succeeds {
+    every stitch in @stitches { around.is_free(stitch.square) }
+  }
 
   if @tip() is not none { fail Snag.already_started }
   if Twig.of(square) is some(twig) {
@@ -117,7 +124,7 @@ pub fn Blade.thread(edit self, direction: Direction, side: Side?, around: Surrou
   // **The weaver chooses** which strand is on top.
   claim if succeeds {
     @stitches.last() is some(mine)
-      and not around.held.has(mine.square)
+      and around.is_free(mine.square)
       and every theirs in around.weave.stitches_at(mine.square) {
         mine.crosses(theirs)
           and (side == :over) == (mine.height > theirs.height)
@@ -125,7 +132,11 @@ pub fn Blade.thread(edit self, direction: Direction, side: Side?, around: Surrou
       }
   }
 
-  claim if fails { self == old self }
+  claim if fails {
+    self == old self
+  } else {
+    follows(old @stitches, @stitches[..@stitches.size - 1])
+  }
 
   // **Dry grass never bends.**
   claim if succeeds and around.now >= @dries_at {

@@ -3,7 +3,7 @@
 import ./blade { Blade, Grass, Snag, Surroundings }
 import ./picture { View }
 import ./rings { Ring, is_closed }
-import ./strand { Side, Strand, StrandId, has_distinct_ids, is_unbroken, numbers }
+import ./strand { Side, Stitch, Strand, StrandId, has_distinct_ids, is_unbroken, numbers }
 import ./tree { Direction, Square, Twig }
 import ./visitors { Complaint, Visitor }
 import ./weave { Weave, can_hang, grip_on, grip_to_stay }
@@ -28,6 +28,15 @@ pub data Bird {
   blade: Blade? = none,
   facing: Direction? = none,  // the way to the crossing that it was just asked about
   shown: Fall? = none,        // the latest pull that this bird was shown
+}
+
+// The stitches of the blade in its beak, if any.
+spec fn Bird.stitches(self) -> [Stitch] {
+  if @blade is some(blade) { blade.stitches } else { [] }
+}
+
+spec fn Bird.holds(self, square: Square) -> Bool {
+  any stitch in @stitches() { stitch.square == square }
 }
 
 // A visitor who has moved in. `builders` wove the strands that lined its room at the time.
@@ -60,6 +69,13 @@ pub type Colony {
 
   // **Every strand is in one piece,** from the twig at its tail to the twig at its tip.
   claim every strand in @weave.strands { strand.is_whole() }
+
+  // **Nobody weaves through the blade in my beak.**
+  claim every name, bird in @birds {
+    every other_name, other in @birds {
+      name == other_name or every mine in bird.stitches() { not other.holds(mine.square) }
+    }
+  }
 
   // A number names one strand.
   claim every strand in @weave.strands { strand.id <= @last_id }
@@ -132,6 +148,17 @@ fn Colony.bird_to_edit(edit self, name: Name) -> edit Bird {
   bird
 }
 
+spec fn Colony.beak(self, name: Name) -> Blade? {
+  if @birds.get(name) is some(bird) { bird.blade } else { none }
+}
+
+// Every bird but this one is just as it was.
+pub spec fn Colony.leaves_others_alone(self, before: Colony, name: Name) -> Bool {
+  every other: Name {
+    other == name or @birds.get(other) == before.birds.get(other)
+  }
+}
+
 pub fn Colony.fly(edit self, name: Name, to: Square) {
   edit bird = @bird_to_edit(name)
   bird.perch = to
@@ -148,7 +175,7 @@ fn Colony.homeless_in(self, after: Weave) -> List<Lodger> {
 fn Colony.set_weave(edit self, after: Weave) {
   proved require has_distinct_ids(after.strands)
   proved require every strand in after.strands { strand.id <= @last_id and strand.is_whole() }
-  claim identical(@weave, after)
+  claim identical(@weave, after) and identical(@birds, old @birds)
 
   homeless = @homeless_in(after)
   @lodgers = @lodgers.filter(lodger => is_closed(lodger.room, after))
@@ -174,6 +201,12 @@ fn Colony.blade_of(self, name: Name) -> Blade { @bird(name).blade else fail Refu
 
 // The bird follows the tip of its blade.
 fn Colony.keep_blade(edit self, name: Name, blade: Blade) {
+  proved require every other_name, other in @birds {
+    other_name == name or every stitch in blade.stitches { not other.holds(stitch.square) }
+  }
+
+  claim @leaves_others_alone(old self, name) and @beak(name) == blade
+
   edit bird = @bird_to_edit(name)
   bird.blade = blade
   bird.facing = none
@@ -183,10 +216,28 @@ fn Colony.keep_blade(edit self, name: Name, blade: Blade) {
 
 // The squares of the blades that are still in beaks.
 pub fn Colony.held(self, except: Name?) -> Set<Square> {
+  claim every square: Square {
+    result.has(square) == any name, bird in @birds { name != except and bird.holds(square) }
+  }
+
   var held = Set<Square>()
   for name, bird in @birds {
+    invariant every square: Square {
+      held.has(square) == any done, theirs in @birds {
+        not _rest.has(done) and done != except and theirs.holds(square)
+      }
+    }
+
     if name != except and bird.blade is some(blade) {
-      for stitch in blade.stitches { held.add(stitch.square) }
+      spec before = held
+      for at, stitch in blade.stitches {
+        invariant every square: Square {
+          held.has(square)
+            == (before.has(square) or any done in blade.stitches[..at] { done.square == square })
+        }
+
+        held.add(stitch.square)
+      }
     }
   }
 
@@ -195,6 +246,15 @@ pub fn Colony.held(self, except: Name?) -> Set<Square> {
 
 // A lodger keeps out everyone but its room's builders, who may want to go on building.
 fn Colony.surroundings(self, name: Name) -> Surroundings {
+  claim result.now == @now and identical(result.weave, @weave)
+  claim every other_name, other in @birds {
+    other_name == name or every stitch in other.stitches() { result.held.has(stitch.square) }
+  }
+
+  claim every lodger in @lodgers {
+    lodger.builders.has(name) or every square in lodger.room { result.homes.has(square) }
+  }
+
   var homes = Set<Square>()
   for lodger in @lodgers {
     if not lodger.builders.has(name) { homes.extend(lodger.room) }
@@ -250,6 +310,7 @@ pub fn Colony.let_go(edit self, name: Name) -> Release {
 
 fn Colony.release(edit self, name: Name, blade: Blade, tip: Twig?) -> Release {
   proved require blade.stitches.size > 0 and is_unbroken(blade.tail, blade.stitches, tip)
+  claim @leaves_others_alone(old self, name) and @beak(name) is none
   claim @weave.strands
     == if result.stays { old @weave.strands + [result.strand] } else { old @weave.strands }
 

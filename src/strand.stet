@@ -68,6 +68,13 @@ pub spec fn keeps_to_fresh_air(stitches: [Stitch]) -> Bool {
   }
 }
 
+// They pass through the same squares at the same heights, so each crossing is on the same side.
+pub spec fn follows(a: [Stitch], b: [Stitch]) -> Bool {
+  a.size == b.size and every at in 0..a.size {
+    a[at].square == b[at].square and a[at].height == b[at].height
+  }
+}
+
 // A real piece of grass could lie like this.
 pub spec fn Strand.is_whole(self) -> Bool {
   @stitches.size > 0 and is_unbroken(@tail, @stitches, @tip) and keeps_to_fresh_air(@stitches)

@@ -7,6 +7,9 @@ import ./weave { grip_to_stay }
 
 // Stops at the first step that's refused, and keeps those before it.
 pub fn run(edit colony: Colony, name: Name, steps: [Step]) -> Text {
+  claim (old colony.weave.strands).is_prefix_of(colony.weave.strands)
+  claim colony.leaves_others_alone(old colony, name)
+
   var lines = List<Text>(), has_changed_tree = false
   for step in steps {
     remark = take_step(edit colony, name, step) catch e {
@@ -29,6 +32,9 @@ pub fn run(edit colony: Colony, name: Name, steps: [Step]) -> Text {
 }
 
 fn take_step(edit colony: Colony, name: Name, step: Step) -> Text? {
+  claim (old colony.weave.strands).is_prefix_of(colony.weave.strands)
+  claim colony.leaves_others_alone(old colony, name)
+
   match step {
     :fetch(grass) => {
       colony.fetch(name, grass)
