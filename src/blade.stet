@@ -42,6 +42,27 @@ pub type Snag =
   | several_twigs
   | not_threaded
 
+// What was threaded keeps its squares and heights, unless it's drawn back. If the grass is dry, it
+// has no wrap or bend that it didn't have before.
+pub spec fn Blade.carries_on(self, before: Blade, now: MonotonicTime) -> Bool {
+  kept = min(@stitches.size, before.stitches.size)
+  @dries_at == before.dries_at
+    and follows(@stitches[..kept], before.stitches[..kept])
+    and if now >= @dries_at {
+      (@tail is none or @tail == before.tail) and every at, stitch in @stitches {
+        if stitch.course is :bent { at < kept and before.stitches[at].course is :bent }
+      }
+    }
+}
+
+// The strand lies just as the blade did. Only green grass can turn its tip to a twig.
+pub spec fn Blade.becomes(self, strand: Strand, now: MonotonicTime) -> Bool {
+  strand.dries_at == @dries_at
+    and strand.tail == @tail
+    and follows(strand.stitches, @stitches)
+    and if now >= @dries_at { strand.tip is none and strand.stitches == @stitches }
+}
+
 pub fn Blade.new(grass: Grass, now: MonotonicTime) -> Blade {
   Blade { length: grass.length, dries_at: now + grass.stays_green }
 }

@@ -56,7 +56,7 @@ pub data Forecast { wind: Wind, due: MonotonicTime }
 pub type Refusal = no_blade | beak_is_full | no_such_strand | guarded_by(Text)
 
 pub type Colony {
-  pub now: MonotonicTime,  // the hub sets this before each change
+  pub readonly now: MonotonicTime,
   pub readonly birds: Map<Name, Bird> = Map(),
   pub readonly weave: Weave = Weave(),
   pub readonly lodgers: List<Lodger> = [],
@@ -84,6 +84,25 @@ pub type Colony {
   // **Only a pull or a wind takes a strand.** Their own claims say which.
   claim every pub method except [pull, blow] { (old @weave.strands).is_prefix_of(@weave.strands) }
 
+  // **A crossing stays as its weaver chose it, and dry grass takes no bend or wrap.**
+  claim every pub method {
+    every name, bird in @birds {
+      if bird.blade is some(blade) and (blade.tail is not none or blade.stitches.size > 0) {
+        (old self).beak(name) is some(was) and blade.carries_on(was, @now)
+      }
+    }
+  }
+
+  claim every pub method {
+    every strand in @weave.strands {
+      (old @weave.strands).has(strand) or any name, bird in old @birds {
+        name == strand.weaver and bird.blade is some(blade) and blade.becomes(strand, @now)
+      }
+    }
+  }
+
+  claim every pub method except [set_time] { @now == old @now }
+
   // **Only a tug or a pull counts as a preview.**
   claim every pub method except [tug, pull] {
     every name, bird in @birds {
@@ -92,6 +111,9 @@ pub type Colony {
   }
 
 pub fn Colony.new(now: MonotonicTime) -> Colony { Colony { now } }
+
+// The hub calls this before each change.
+pub fn Colony.set_time(edit self, now: MonotonicTime) { @now = now }
 
 // ## News
 
@@ -186,6 +208,10 @@ fn Colony.set_weave(edit self, after: Weave) {
 }
 
 pub fn Colony.fetch(edit self, name: Name, grass: Grass) {
+  claim if succeeds {
+    @beak(name) is some(blade) and blade.dries_at == @now + if grass is :green { 20m } else { 0s }
+  }
+
   blade = Blade(grass, @now)
   edit bird = @bird_to_edit(name)
   if bird.blade?.tip() is not none { fail Refusal.beak_is_full }
@@ -272,6 +298,20 @@ pub fn Colony.start(edit self, name: Name, square: Square) {
 // With no direction, the blade takes the crossing that the bird was asked about, or goes straight
 // on.
 pub fn Colony.thread(edit self, name: Name, direction: Direction?, side: Side?) {
+  // **The weaver chooses** which strand is on top.
+  claim if succeeds {
+    @beak(name) is some(blade)
+      and blade.stitches.last() is some(mine)
+      and every strand in @weave.strands {
+        every theirs in strand.stitches {
+          if theirs.square == mine.square {
+            (side == :over and mine.height > theirs.height)
+              or (side == :under and mine.height < theirs.height)
+          }
+        }
+      }
+  }
+
   var blade = @blade_of(name)
   way = direction else @bird(name).facing else blade.straight_on()
   blade.thread(way, side, @surroundings(name)) catch snag {
@@ -311,6 +351,8 @@ pub fn Colony.let_go(edit self, name: Name) -> Release {
 fn Colony.release(edit self, name: Name, blade: Blade, tip: Twig?) -> Release {
   proved require blade.stitches.size > 0 and is_unbroken(blade.tail, blade.stitches, tip)
   claim @leaves_others_alone(old self, name) and @beak(name) is none
+  claim result.strand == blade.into_strand(old @last_id + 1, name, tip)
+  claim result.stays == (grip_on(result.strand, old @weave.strands) >= 2)
   claim @weave.strands
     == if result.stays { old @weave.strands + [result.strand] } else { old @weave.strands }
 

@@ -123,7 +123,7 @@ test "a blade that's still in a beak holds nothing up, and loses the grip of wha
 test "a dry blade snaps at a bend, and what was threaded can still be let go" {
   var colony = with_warps()
   colony.begin("bo", "b10", [:down, :down])
-  colony.now = dawn + 20m
+  colony.set_time(dawn + 20m)
   expect colony.thread("bo", :right, none) fails Snag.snaps(_)
   expect colony.thread("bo", :down, none) fails Snag.used_up
   expect colony.let_go("bo").stays
@@ -201,7 +201,7 @@ test "a lodger stays through a wind that its ring stands, and not one that opens
   var colony = with_finch()
   colony.blow(:gale)
   expect colony.lodgers.size == 1
-  colony.now = dawn + 20m
+  colony.set_time(dawn + 20m)
   colony.blow(:gale)
   expect colony.lodgers.is_empty()
 }

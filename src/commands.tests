@@ -56,7 +56,7 @@ fn make_move(edit colony: Colony, name: Name, move: Move) {
       colony.blow(wind)
       expect before.lost_in(colony.weave) == forecast
     }
-    :dry_out => colony.now += 20m
+    :dry_out => colony.set_time(colony.now + 20m)
   }
 }
 

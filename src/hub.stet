@@ -35,7 +35,7 @@ pub fn change<R: Owned>(act: pure fn(edit Colony) -> R uses nothing) -> R {
   shared_state.change(Shared, (hub, tx) => {
     now = Clock.monotonic()
     (outcome, all_news) = hub.colony.edit_value(colony => {
-      colony.now = now
+      colony.set_time(now)
       (act(edit colony), colony.take_news())
     })
 

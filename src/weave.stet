@@ -42,7 +42,7 @@ fn Index.add_all(edit self, added: [Stitch]) {
   for next in added { @add(next) }
 }
 
-spec fn is_part_of(stitch: Stitch, strands: [Strand]) -> Bool {
+pub spec fn is_part_of(stitch: Stitch, strands: [Strand]) -> Bool {
   any strand in strands { strand.stitches.has(stitch) }
 }
 
@@ -97,7 +97,13 @@ pub spec fn can_hang(strand: Strand, holders: [Strand]) -> Bool {
 
 pub fn Weave.new() -> Weave { Weave {} }
 
-pub fn Weave.stitches_at(self, square: Square) -> [Stitch] { @index.squares.get(square) else [] }
+pub fn Weave.stitches_at(self, square: Square) -> [Stitch] {
+  claim every stitch: Stitch {
+    result.has(stitch) == (stitch.square == square and is_part_of(stitch, @strands))
+  }
+
+  @index.squares.get(square) else []
+}
 
 pub fn Weave.is_crossing(self, square: Square) -> Bool { @stitches_at(square).size > 1 }
 
