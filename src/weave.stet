@@ -1,6 +1,8 @@
 // The grass that hangs in the tree, and what holds it up. `Weave.add` is the only way in, so when
 // some strands go, the rest are hung again from the twigs outward.
-import ./strand { Side, Stitch, Strand, StrandId }
+part proofs/weave
+
+import ./strand { Side, Stitch, Strand, StrandId, keeps_to_fresh_air }
 import ./tree { Square }
 
 const grip_of_wrap = 2
@@ -12,16 +14,17 @@ pub type Weave {
 }
   // **Crossings.** Two strands meet only at right angles, with exactly one of them on top.
   claim every later in 0..@strands.size { fits_among(@strands[later], @strands[..later]) }
+  claim every strand in @strands { keeps_to_fresh_air(strand.stitches) }
 
   // **Support.** Each strand has enough grip on the twigs and on the strands before it alone.
-  claim every at in 0..@strands.size { grip_on(@strands[at], @strands[..at]) >= grip_to_stay }
+  claim hangs_in_order(@strands)
 
   claim every stitch: Stitch { @index.has(stitch) == is_part_of(stitch, @strands) }
 
 // The strands' stitches, by square.
 type Index { squares: Map<Square, List<Stitch>> = Map() }
   claim every square, here in @squares {
-    every stitch in here { stitch.square == square }
+    every at, stitch in here { stitch.square == square and not here[..at].has(stitch) }
   }
 
 spec fn Index.has(self, stitch: Stitch) -> Bool {
@@ -29,12 +32,14 @@ spec fn Index.has(self, stitch: Stitch) -> Bool {
 }
 
 fn Index.add(edit self, added: Stitch) {
+  proved require not @has(added)
   claim every stitch: Stitch { @has(stitch) == (stitch == added or (old self).has(stitch)) }
 
   @squares.get_or_insert(added.square, []).push(added)
 }
 
 fn Index.add_all(edit self, added: [Stitch]) {
+  proved require keeps_to_fresh_air(added) and every stitch in added { not @has(stitch) }
   claim every stitch: Stitch {
     @has(stitch) == (added.has(stitch) or (old self).has(stitch))
   }
@@ -91,6 +96,27 @@ pub spec fn grip_on(strand: Strand, holders: [Strand]) -> Int {
     + changes_in(strand.stitches.filter_map(stitch => side_on(stitch, holders)))
 }
 
+// Each has the grip to stay, from the twigs and from those before it alone.
+pub spec fn hangs_in_order(strands: [Strand]) -> Bool {
+  every at in 0..strands.size { grip_on(strands[at], strands[..at]) >= 2 }
+}
+
+pub spec fn is_crossing_in(square: Square, strands: [Strand]) -> Bool {
+  any a: Stitch {
+    any b: Stitch {
+      a != b
+        and a.square == square
+        and b.square == square
+        and is_part_of(a, strands)
+        and is_part_of(b, strands)
+    }
+  }
+}
+
+pub spec fn are_among(some_of: [Strand], strands: [Strand]) -> Bool {
+  every strand in some_of { strands.has(strand) }
+}
+
 pub spec fn can_hang(strand: Strand, holders: [Strand]) -> Bool {
   grip_on(strand, holders) >= 2 and fits_among(strand, holders)
 }
@@ -105,7 +131,11 @@ pub fn Weave.stitches_at(self, square: Square) -> [Stitch] {
   @index.squares.get(square) else []
 }
 
-pub fn Weave.is_crossing(self, square: Square) -> Bool { @stitches_at(square).size > 1 }
+pub fn Weave.is_crossing(self, square: Square) -> Bool {
+  claim result == is_crossing_in(square, @strands)
+
+  @stitches_at(square).size > 1
+}
 
 pub fn Weave.has(self, id: StrandId) -> Bool {
   claim result == any strand in @strands { strand.id == id }
@@ -156,6 +186,7 @@ fn Weave.has_room_for(self, strand: Strand) -> Bool {
 // Hangs a strand in the tree. Returns false if it lacks the grip to stay, or runs into another
 // strand without crossing it.
 pub fn Weave.add(edit self, strand: Strand) -> Bool {
+  proved require keeps_to_fresh_air(strand.stitches)
   claim result == can_hang(strand, old @strands)
   claim @strands == if result { old @strands + [strand] } else { old @strands }
 
@@ -168,6 +199,7 @@ pub fn Weave.add(edit self, strand: Strand) -> Bool {
 // Hangs as many of these strands as will stay up. One only counts as support once it's up itself,
 // so loose strands can't hold each other.
 pub fn hang(strands: [Strand]) -> Weave {
+  proved require every strand in strands { keeps_to_fresh_air(strand.stitches) }
   claim every strand in result.strands { strands.has(strand) }
 
   // **Nothing falls without a cause.** A strand is left out only if it can't hang from the rest.
@@ -188,6 +220,7 @@ pub fn hang(strands: [Strand]) -> Weave {
 
 // Tries each strand once, and returns those that didn't stay.
 fn Weave.add_each(edit self, strands: [Strand]) -> List<Strand> {
+  proved require every strand in strands { keeps_to_fresh_air(strand.stitches) }
   claim every strand in @strands { (old @strands).has(strand) or strands.has(strand) }
   claim every strand in old @strands { @strands.has(strand) }
   claim every strand in result { strands.has(strand) }
