@@ -504,6 +504,9 @@ pub fn Colony.warn_of(edit self, wind: Wind, after: Duration) {
 pub fn Colony.blow(edit self, wind: Wind) {
   claim every strand in @weave.strands { grip_on(strand, @weave.strands) >= wind.force }
 
+  // **The wind leaves just the sound work,** as dry as it is now.
+  claim wind.leaves(@weave.strands, old @weave.strands, @now)
+
   after = wind.blow(@weave, @now)
   lost = @weave.lost_in(after)
   toll: Text = if lost.is_empty() {
