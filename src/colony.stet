@@ -493,6 +493,12 @@ pub fn Colony.expect_wind(edit self, wind: Wind, after: Duration) {
 
 // The strands that a wind would take at that time, if nobody weaves or pulls until then.
 pub fn Colony.at_risk(self, wind: Wind, due: MonotonicTime) -> List<Strand> {
+  // **The forecast is what the wind will take,** since `blow` leaves this same weave at that time.
+  claim every strand: Strand {
+    result.has(strand)
+      == (@weave.strands.has(strand) and not wind.blow(@weave, due).strands.has(strand))
+  }
+
   @weave.lost_in(wind.blow(@weave, due))
 }
 
@@ -506,6 +512,7 @@ pub fn Colony.blow(edit self, wind: Wind) {
 
   // **The wind leaves just the sound work,** as dry as it is now.
   claim wind.leaves(@weave.strands, old @weave.strands, @now)
+  claim @weave.strands == wind.blow(old @weave, @now).strands
 
   after = wind.blow(@weave, @now)
   lost = @weave.lost_in(after)

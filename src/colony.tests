@@ -145,6 +145,20 @@ test "the wind takes what it warned of, and tells each weaver" {
   ]
 }
 
+test "the warning and the wind go by how dry the grass is when the wind blows" {
+  var colony = nests.woven([nests.ring])
+  (blows_at, is_dry) = each((dawn + 20m - 1ms, false), (dawn + 20m, true))
+  colony.set_time(blows_at - 30s)
+  colony.warn_of(:breeze, 30s)
+  expect colony.take_news()
+      .has(News { to: "ann", line: "Type `wind` to see why it would take your strand 1." })
+    == is_dry
+
+  colony.set_time(blows_at)
+  colony.blow(:breeze)
+  expect colony.weave.has(1) != is_dry
+}
+
 // A finch lives in ann's ring.
 fn with_finch() -> Colony {
   var colony = nests.woven([nests.ring, nests.left_wall])

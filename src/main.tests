@@ -221,6 +221,28 @@ test "within five minutes a wind is announced, and takes what was forecast" {
   })
 }
 
+test "each wind is the one that was forecast, and comes on time after its warning" {
+  with_server(() => {
+    join(["ann"])
+    for _ in 0..12 {
+      outlook = send("ann", "wind")
+      ["A", wind, "is", count, ..] = outlook.words().list() else panic("no forecast")
+      calm = Duration.from_seconds(count.to_int() else panic("no time"))
+      expect 3m - 10s <= calm <= 5m
+
+      // Each `send` and `receive` takes up to a second too.
+      wait(calm - 35s)
+      expect receive("ann") == ""
+      wait(6s)
+      expect receive("ann") == "* The leaves stir. A {wind} is 30 seconds away.\n"
+      wait(22s)
+      expect receive("ann") == ""
+      wait(6s)
+      expect receive("ann") == "* A {wind} sweeps through the thorns. Everything holds.\n"
+    }
+  })
+}
+
 // ## Visitors
 
 test "a visitor says what's wrong, and moves in once that's mended" {
