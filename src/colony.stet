@@ -2,7 +2,7 @@
 // `news`, for the hub to deliver.
 import ./blade { Blade, Grass, Snag, Surroundings }
 import ./picture { View }
-import ./rings { Ring, is_closed }
+import ./rings { Ring, is_closed, is_walled_in }
 import ./strand { Side, Stitch, Strand, StrandId, has_distinct_ids, is_unbroken, numbers }
 import ./tree { Direction, Square, Twig }
 import ./visitors { Complaint, Visitor }
@@ -64,8 +64,20 @@ pub type Colony {
   last_id: StrandId = 0,
   news: List<News> = [],
 }
-  // **Every lodger lives in a closed ring.**
-  claim every lodger in @lodgers { is_closed(lodger.room, @weave) }
+  // **Every lodger lives in a closed ring,** and has it to itself.
+  claim every lodger in @lodgers { is_walled_in(lodger.room, @weave.strands) }
+  claim @lodgers.all_distinct(lodger => lodger.room)
+
+  // Only a visit brings a lodger, who stays for as long as its room is closed.
+  claim every pub method except [sing, drop_in] {
+    every lodger in @lodgers { (old @lodgers).has(lodger) }
+  }
+
+  claim every pub method {
+    every lodger in old @lodgers {
+      @lodgers.has(lodger) or not is_walled_in(lodger.room, @weave.strands)
+    }
+  }
 
   // **Every strand is in one piece,** from the twig at its tail to the twig at its tip.
   claim every strand in @weave.strands { strand.is_whole() }
@@ -198,6 +210,7 @@ fn Colony.set_weave(edit self, after: Weave) {
   proved require has_distinct_ids(after.strands)
   proved require every strand in after.strands { strand.id <= @last_id and strand.is_whole() }
   claim identical(@weave, after) and identical(@birds, old @birds)
+  claim @lodgers == (old @lodgers).filter(lodger => is_walled_in(lodger.room, after.strands))
 
   homeless = @homeless_in(after)
   @lodgers = @lodgers.filter(lodger => is_closed(lodger.room, after))
@@ -351,6 +364,8 @@ pub fn Colony.let_go(edit self, name: Name) -> Release {
 fn Colony.release(edit self, name: Name, blade: Blade, tip: Twig?) -> Release {
   proved require blade.stitches.size > 0 and is_unbroken(blade.tail, blade.stitches, tip)
   claim @leaves_others_alone(old self, name) and @beak(name) is none
+  claim @now == old @now
+  claim @lodgers == (old @lodgers).filter(lodger => is_walled_in(lodger.room, @weave.strands))
   claim result.strand == blade.into_strand(old @last_id + 1, name, tip)
   claim result.stays == (grip_on(result.strand, old @weave.strands) >= 2)
   claim @weave.strands
@@ -537,8 +552,27 @@ fn Colony.lodger_in(self, ring: Ring) -> read Lodger? {
   @lodgers.first_where(lodger => lodger.room == ring.room)
 }
 
+// This visitor has moved into the room if it's pleased, and the lodgers are otherwise as before.
+spec fn Colony.has_lodged(
+  self,
+  visitor: Visitor,
+  room: [Square],
+  is_pleased: Bool,
+  before: [Lodger],
+) -> Bool {
+  if not is_pleased { return @lodgers == before }
+  @lodgers.last() is some(last)
+    and last.visitor == visitor
+    and last.room == room
+    and @lodgers == before + [last]
+}
+
 // The visitor moves in if it has no complaints.
 fn Colony.visit(edit self, visitor: Visitor, ring: Ring) -> List<Complaint> {
+  proved require every lodger in @lodgers { lodger.room != ring.room }
+  claim result == visitor.inspect(ring, old @weave, (old self).held(except: none), old @now)
+  claim @has_lodged(visitor, ring.room, result.is_empty(), old @lodgers)
+
   complaints = visitor.inspect(ring, @weave, @held(except: none), @now)
   if not complaints.is_empty() { return complaints }
 
@@ -555,6 +589,19 @@ pub type Answer = no_ring | taken_by(Lodger) | verdict(List<Text>)
 
 // Calls a visitor to the nearest ring that the bird can see.
 pub fn Colony.sing(edit self, name: Name, visitor: Visitor) -> Answer {
+  // **The visitor who was called** gives its verdict on a ring as it is now, and moves in exactly
+  // if it has no complaint.
+  spec held = (old self).held(except: none)
+  claim if result is :verdict(lines) {
+    any ring in rings.find(old @weave) {
+      complaints = visitor.inspect(ring, old @weave, held, old @now)
+      lines == visitor.verdict(ring, complaints)
+        and @has_lodged(visitor, ring.room, complaints.is_empty(), old @lodgers)
+    }
+  } else {
+    @lodgers == old @lodgers
+  }
+
   bird = @bird(name)
   in_view = rings.find(@weave).filter(ring => ring.room.any(square => bird.view.has(square)))
   ring = in_view.min_by(ring => (ring.distance(bird.perch), @lodger_in(ring) is not none))
@@ -565,6 +612,12 @@ pub fn Colony.sing(edit self, name: Name, visitor: Visitor) -> Answer {
 
 // A visitor comes unasked to one of the empty rings, which `luck` picks, and tells its builders.
 pub fn Colony.drop_in(edit self, visitor: Visitor, luck: Size) {
+  spec held = (old self).held(except: none)
+  claim @lodgers == old @lodgers or any ring in rings.find(old @weave) {
+    visitor.inspect(ring, old @weave, held, old @now).is_empty()
+      and @has_lodged(visitor, ring.room, true, old @lodgers)
+  }
+
   vacant = rings.find(@weave).filter(ring => @lodger_in(ring) is none)
   if vacant.is_empty() { return }
 

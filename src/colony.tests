@@ -175,6 +175,26 @@ test "a ring takes one lodger" {
   expect colony.lodgers.size == 1 and colony.take_news().is_empty()
 }
 
+test "a visitor waits until no blade is in the room, even the singer's own" {
+  var colony = nests.woven([nests.ring, nests.left_wall, nests.right_wall])
+  weaver = Name(each("ann", "bo"))
+  colony.begin(weaver, "d7", [])
+  expect nests.play(edit colony, "ann", "sing lovebird").contains("Someone's still weaving")
+  colony.drop_in(:lovebird, 0)
+  expect colony.lodgers.is_empty()
+
+  colony.drop(weaver)
+  if each(true, false) { _ = colony.sing("ann", :lovebird) } else { colony.drop_in(:lovebird, 0) }
+  expect colony.lodgers.map(lodger => lodger.visitor) == [:lovebird]
+}
+
+test "a song calls a visitor to the nearest ring in view" {
+  var colony = nests.woven([nests.ring, "fetch start b14 s 5 w 3 done"])
+  (perch, answer) = each(("d6", "round d7"), ("d13", "round d12"), ("s30", "no ring in view"))
+  colony.fly("bo", at(perch))
+  expect nests.play(edit colony, "bo", "sing hen").contains(answer)
+}
+
 test "a visitor who drops in tells the builders why it won't stay" {
   var colony = nests.woven([nests.ring])
   colony.drop_in(:finch, 7)

@@ -1,7 +1,7 @@
 // Finds the rings in the weave, and measures their walls. A ring is a room of empty squares that
 // grass and twigs close in on every side, with space for a bird.
 import ./strand { Strand }
-import ./tree { Direction, Square, columns, rows }
+import ./tree { Direction, Square, are_side_by_side, columns, rows }
 import ./weave { Weave }
 
 // Crossings this close to a room count as part of its wall. That reaches the outer strand of a
@@ -12,12 +12,34 @@ const wall_depth = 3
 // keeps out the open air.
 pub data Ring { room: List<Square>, thin_spots: List<Square> }
 
+spec fn is_filled(square: Square, strands: [Strand]) -> Bool {
+  square.is_twig() or any strand in strands {
+    any stitch in strand.stitches { stitch.square == square }
+  }
+}
+
+// The room is empty and clear of the grid's edge, and all that's beside it is twig or grass.
+pub spec fn is_walled_in(room: [Square], strands: [Strand]) -> Bool {
+  every square in room {
+    not is_filled(square, strands)
+      and 0 < square.row < rows - 1
+      and 0 < square.column < columns - 1
+      and every next: Square {
+        if are_side_by_side(square, next) { room.has(next) or is_filled(next, strands) }
+      }
+  }
+}
+
 fn is_empty(square: Square, weave: Weave) -> Bool {
+  claim result == not is_filled(square, weave.strands)
+
   not square.is_twig() and weave.stitches_at(square).is_empty()
 }
 
 // Whether the room is still empty, and still has no way out.
 pub fn is_closed(room: [Square], weave: Weave) -> Bool {
+  claim result == is_walled_in(room, weave.strands)
+
   room.all(
     square => is_empty(square, weave) and Direction.all.all(way => {
       square.next(way) is some(next) and (not is_empty(next, weave) or room.has(next))

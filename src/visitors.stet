@@ -1,5 +1,5 @@
 // The birds who come looking for a home, and what each of them wants.
-import ./rings { Ring, is_closed }
+import ./rings { Ring, is_closed, is_walled_in }
 import ./tree { Square }
 import ./weave { Weave }
 import ./wind { Wind }
@@ -33,6 +33,24 @@ pub fn Visitor.inspect(
   held: Set<Square>,
   now: MonotonicTime,
 ) -> List<Complaint> {
+  // **A visitor says all that's wrong, and nothing that isn't.**
+  spec size = ring.room.size
+  spec woven = ring.crossings(weave)
+  spec colors = ring.green_and_dry(weave, now)
+  spec storm_tossed = @wind.blow(weave, now)
+  claim every complaint: Complaint {
+    result.has(complaint) == match complaint {
+      :cramped(room) => room == size and size < @min_room
+      :cavernous(room) => room == size and size > @max_room
+      :barely_woven(count) => count == woven and woven < @crossings
+      :thin(spots) => spots == ring.thin_spots and spots.size > @thin_spots
+      :flimsy => not is_walled_in(ring.room, storm_tossed.strands)
+      :too_dry => @lining is :green and 2 * colors.0 < colors.0 + colors.1
+      :too_green => @lining is :dry and 2 * colors.1 < colors.0 + colors.1
+      :unfinished => any square in ring.room { held.has(square) }
+    }
+  }
+
   var complaints = List<Complaint>()
   if ring.room.size < @min_room { complaints.push(:cramped(ring.room.size)) }
   if ring.room.size > @max_room { complaints.push(:cavernous(ring.room.size)) }
