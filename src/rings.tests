@@ -1,6 +1,8 @@
-import ./cloth { dawn }
+import random
+import ./cloth { dawn, ids }
 import ./nests { left_wall, ring, woven }
 import ./strand { Stitch }
+import ./survey { Survey, survey }
 import ./tree { Twig }
 import ./weave { hang }
 
@@ -37,6 +39,20 @@ test "a wall between two rings isn't thin" {
   found = find(woven([ring, "fetch start b13 s 5 w 2 done"]).weave)
   expect found.map(each_ring => each_ring.room.size) == [20, 8]
   expect names(found[1].thin_spots) == "c13 d13 e13 f13 g11 g12"
+}
+
+test "a wall on the edge of the grid is thin" {
+  [found] = find(woven(["fetch start b1 s 3 e 3 n 2 wrap"]).weave) else panic("not one ring")
+  expect names(found.thin_spots) == "c1 c4 d1 d4 e2 e3"
+}
+
+test "a crossing counts if it's within 3 squares of the room" {
+  (warp, weft, count) = each(
+    ("fetch start b12 s 2 done", "fetch start b13 s w o done", 1),
+    ("fetch start b13 s 2 done", "fetch start b14 s w o done", 0),
+  )
+  weave = woven([ring, warp, weft]).weave
+  expect find(weave)[0].crossings(weave) == count
 }
 
 type Tuft = Int where 0 <= it < 30
@@ -86,4 +102,61 @@ test "the rooms are the places that fit a bird and that the air can't reach" (
       expect rooms.count(room => room.has(block[0])) == if air.has((row, column)) { 0 } else { 1 }
     }
   }
+}
+
+// Lays straight strands, green and dry, in a patch of 12 by 12 that's often at an edge. They're
+// cut wherever they meet a twig, and each is given a wrap so that it stays up.
+fn criss_cross(edit luck: random.Rng) -> Weave {
+  top = (luck.below(17) - 4).clamp(0, rows - 12)
+  left = (luck.below(41) - 8).clamp(0, columns - 12)
+  var weave = Weave()
+  for id in 0..4 + luck.below(16) {
+    is_across = id % 2 == 0
+    line = if id < 4 { 11 * (id / 2) } else { luck.below(12) }  // The first four are its border.
+    var stitches = List<Stitch>()
+    for along in luck.below(3)..12 - luck.below(3) {
+      (row, column) = if is_across { (line, along) } else { (along, line) }
+      square = Square { row: top + row, column: left + column }
+      if square.is_twig() { continue }
+      height = if is_across { 2 * luck.below(2) - 1 } else { 0 }
+      stitches.push(Stitch { square, course: if is_across { :across } else { :upright }, height })
+    }
+
+    dries_at = if luck.chance(0.5) { dawn } else { dawn + 20m }
+    tail = Twig.of(Square { row: 1, column: 2 })
+    _ = weave.add(Strand { id, weaver: "ann", dries_at, tail, stitches, tip: none })
+  }
+
+  weave
+}
+
+fn measure(weave: Weave) -> List<Survey> {
+  find(weave).map(found => {
+    (green, dry) = found.green_and_dry(weave, dawn)
+    Survey {
+      room: found.room,
+      thin_spots: found.thin_spots,
+      crossings: found.crossings(weave),
+      green,
+      dry,
+      lining: ids(lining(found.room, weave)),
+    }
+  })
+}
+
+test "rings anywhere in the tree are found and measured as the model says" {
+  set_time_limit(120s)
+  var luck = random.new(1), measured = List<Survey>()
+  for _ in 0..400 {
+    weave = criss_cross(edit luck)
+    expected = survey(weave.strands, dawn)
+    expect measure(weave) == expected
+    measured.append(expected)
+  }
+
+  // The weaves had enough rings to mean something, and walls on each edge of the grid.
+  spots = measured.flat_map(it => it.thin_spots)
+  expect measured.size > 100 and measured.any(it => it.thin_spots.is_empty())
+  expect [0, 19].all(row => spots.any(spot => spot.row == row))
+  expect [0, 35].all(column => spots.any(spot => spot.column == column))
 }
