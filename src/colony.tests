@@ -76,6 +76,19 @@ test "a bird has one blade at a time" {
   colony.fetch("bo", :green)
 }
 
+test "a step out of turn is refused with its reason" {
+  var colony = with_warps()
+  (line, reason) = each(
+    ("drop", "Your beak is empty"),
+    ("fetch over", "The blade isn't in the tree yet."),
+    ("fetch start d9 over", "Say which way"),
+    ("fetch start d9 start d11", "This blade is already started."),
+    ("tug 9", "There's no such strand."),
+    ("pull d9", "There's no such strand."),
+  )
+  expect nests.play(edit colony, "bo", line).contains(reason)
+}
+
 test "a bird's view follows its blade" {
   var colony = with_warps()
   colony.begin("bo", "s1", List.filled(5, Direction.right))

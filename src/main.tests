@@ -70,6 +70,25 @@ test "a bad line is refused, reaches nobody else, and doesn't end the game" {
   })
 }
 
+test "a name may have 16 letters and a line 512 bytes, but no more" {
+  with_server(() => {
+    expect send("ann", "a".repeat(17)).contains("A name is 1 to 16 letters.")
+    expect send("ann", "a".repeat(16)).starts_with("Welcome")
+    expect send("ann", "say {"a".repeat(508)}").starts_with("You say")
+    expect send("ann", "say {"a".repeat(509)}") == "That line is too long.\n"
+  })
+}
+
+test "a connection has one minute to give a name" {
+  with_server(() => {
+    _ = receive("shy")
+    wait(55s)
+    expect not write_bytes("shy", "", 1s).is_closed()
+    wait(10s)
+    expect write_bytes("shy", "", 1s).is_closed()
+  })
+}
+
 test "a web page can't post its way into the tree" {
   with_server(() => {
     reply = write_bytes("browser", "POST / HTTP/1.1\r\nHost: tree\r\n\r\neve\n", 1s)
