@@ -216,6 +216,17 @@ test "a visitor who drops in tells the builders why it won't stay" {
   expect news[1].line == "  \"The walls have 0 crossings. I trust no fewer than 4.\""
 }
 
+test "a visitor may drop in on any empty ring, and says all that it would to a song" {
+  var colony = nests.woven([nests.ring, "fetch start b14 s 5 w 3 done"])
+  (luck, perch) = each((0, "d6"), (1, "d13"))
+  visitor = each(Visitor.all)
+  colony.drop_in(visitor, luck)
+  heard = colony.take_news().map(news => news.line)
+
+  colony.fly("ann", at(perch))
+  expect colony.sing("ann", visitor) == :verdict(heard)
+}
+
 test "a pull that would turn a lodger out is shown first" {
   var colony = with_finch()
   expect colony.pull("ann", 2) is :warned(fall)

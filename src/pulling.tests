@@ -64,6 +64,20 @@ test "a preview names several strands of several weavers, and marks them all" {
   expect lines.any(line => line.starts_with("g  .   .   |   x   |   |   ."))
 }
 
+test "a long list of strands is named in full" {
+  var colony = woven([])
+  for column in 3..=5 {
+    _ = play(edit colony, "ann", "fetch start k{column} s 9 done")
+  }
+
+  for row in "lmnopqrst".chars {
+    _ = play(edit colony, "bo", "fetch start {row}2 e o u o done")
+  }
+
+  expect play(edit colony, "ann", "tug 2")
+    .ends_with("would bring down bo's strands 4, 5, 6, 7, 8, 9, 10, 11, 12.")
+}
+
 test "a preview of what's out of sight shows the whole tree" {
   var colony = with_wefts([Weft { weaver: :bo, is_over: [true, false, true, true] }])
   _ = play(edit colony, "ann", each("look t36", "look c11"))
