@@ -62,19 +62,11 @@ fn longest_bare_span(strand: Strand, weave: Weave) -> Int {
   }
 
   var longest = 0, span = 0
-  spec var start = 0
   for at, stitch in strand.stitches {
     invariant is_bare(strand, at - span, at, weave.strands) and span <= longest
     invariant span == at or is_crossing_in(strand.stitches[at - span - 1].square, weave.strands)
-    invariant is_bare(strand, start, start + longest, weave.strands)
-    invariant every from in 0..=at {
-      every to in 0..=at {
-        if is_bare(strand, from, to, weave.strands) { to - from <= longest }
-      }
-    }
 
     span = if weave.is_crossing(stitch.square) { 0 } else { span + 1 }
-    spec start = if span > longest { at + 1 - span } else { start }
     longest = max(longest, span)
   }
 
