@@ -171,7 +171,11 @@ pub fn Colony.leave(edit self, name: Name) {
   @tell_others(name, "{name} flies off.")
 }
 
-fn Colony.is_here(self, name: Str) -> Bool { Name.of(name) is some(bird) and @birds.has(bird) }
+fn Colony.is_here(self, name: Str) -> Bool {
+  claim result == any bird, _ in @birds { bird == name }
+
+  Name.of(name) is some(bird) and @birds.has(bird)
+}
 
 pub fn Colony.bird(self, name: Name) -> read Bird {
   @birds.get(name) else panic("only a bird that has joined can act")
@@ -400,7 +404,7 @@ pub fn Colony.tug(edit self, name: Name, id: StrandId) -> Fall {
     result.pulled == id and @is_told_by(result, @weave.without(id))
   }
 
-  claim if succeeds { @shown_for(name, id) == result }
+  claim if succeeds { @shown_for(name, id) == result } else { identical(@birds, old @birds) }
 
   if not @weave.has(id) { fail Refusal.no_such_strand }
   fall = @fall_to(@weave.without(id), id)
@@ -468,9 +472,11 @@ pub fn Colony.pull(edit self, name: Name, id: StrandId) -> Pull {
     identical(@weave, old @weave)
   }
 
-  // A warning is a tug, and is never the same as the one before.
+  // A warning is a tug, and is never the same as the one before. Nothing else counts as one.
   claim if succeeds and result is :warned(fall) {
     @shown_for(name, id) == fall and shown != fall and @is_told_by(fall, @weave.without(id))
+  } else {
+    identical(@birds, old @birds)
   }
 
   if @weave.strands.first_where(strand => strand.id == id and @is_guarded(strand, name))
@@ -601,6 +607,13 @@ pub fn Colony.sing(edit self, name: Name, visitor: Visitor) -> Answer {
   } else {
     @lodgers == old @lodgers
   }
+
+  // A song is answered exactly if there's a ring in view.
+  claim (result is :no_ring) == every ring in rings.find(old @weave) {
+    every square in ring.room { not (old self).bird(name).view.has(square) }
+  }
+
+  claim if result is :taken_by(lodger) { @lodgers.has(lodger) }
 
   bird = @bird(name)
   in_view = rings.find(@weave).filter(ring => ring.room.any(square => bird.view.has(square)))
