@@ -91,3 +91,14 @@ test "a visitor puts every complaint into words" {
       "20 snug squares, and walls that will stand a gale. I'll take it."
     """
 }
+
+test "a loose tuft inside a sound ring isn't said to tear it open" {
+  var colony = woven([ring, left_wall, "fetch start b8 s done"])
+  expect nests.play(edit colony, "ann", "sing finch").ends_with("""
+    and flies off.
+      "A breeze would strip grass from the lining, though no air would get in."
+    """)
+
+  colony.blow(:breeze)
+  expect nests.play(edit colony, "ann", "sing finch").contains("and settles in.")
+}
