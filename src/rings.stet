@@ -30,6 +30,13 @@ pub spec fn is_walled_in(room: [Square], strands: [Strand]) -> Bool {
   }
 }
 
+// No air gets to the room, since it lies within some closed space, which may be wider.
+pub spec fn is_sheltered(room: [Square], strands: [Strand]) -> Bool {
+  any space: List<Square> {
+    is_walled_in(space, strands) and every square in room { space.has(square) }
+  }
+}
+
 fn is_empty(square: Square, weave: Weave) -> Bool {
   claim result == not is_filled(square, weave.strands)
 

@@ -1,5 +1,5 @@
 // The birds who come looking for a home, and what each of them wants.
-import ./rings { Ring, is_closed, is_walled_in }
+import ./rings { Ring, is_closed, is_sheltered, is_walled_in }
 import ./tree { Square }
 import ./weave { Weave }
 import ./wind { Wind }
@@ -50,6 +50,9 @@ pub fn Visitor.inspect(
       :unfinished => any square in ring.room { held.has(square) }
     }
   }
+
+  // A ring is only said to tear open if the air would then get in.
+  claim if result.has(:flimsy) { not is_sheltered(ring.room, storm_tossed.strands) }
 
   var complaints = List<Complaint>()
   if ring.room.size < @min_room { complaints.push(:cramped(ring.room.size)) }
