@@ -24,7 +24,7 @@
 - A preview stops counting once what would fall has changed, so the next pull shows it afresh.
 - Pulling your own strand may bring down a neighbor's, who is then told.
 - The edge of the grid isn't a wall, and a wall between two closed spaces isn't thin. Crossings within 3 squares of a room count as its walls'.
-- A visitor says that a wind would tear a ring open even if the wind would only widen the room.
+- A visitor also refuses a ring that its wind would widen without opening, and says that the lining would be stripped.
 - A visitor won't move in while a blade is in the room. A lodger stays until its room is opened, widened or woven into, however its walls age.
 - Only the birds whose strands lined a room when its lodger moved in can weave inside it.
 - A name is 1 to 16 letters, in any case. A line is at most 512 bytes, with no control characters.

@@ -32,9 +32,11 @@ pub spec fn is_walled_in(room: [Square], strands: [Strand]) -> Bool {
 
 // No air gets to the room, since it lies within some closed space, which may be wider.
 pub spec fn is_sheltered(room: [Square], strands: [Strand]) -> Bool {
-  any space: List<Square> {
-    is_walled_in(space, strands) and every square in room { space.has(square) }
-  }
+  any space: List<Square> { encloses(space, room, strands) }
+}
+
+spec fn encloses(space: [Square], room: [Square], strands: [Strand]) -> Bool {
+  is_walled_in(space, strands) and every square in room { space.has(square) }
 }
 
 fn is_empty(square: Square, weave: Weave) -> Bool {
@@ -54,13 +56,20 @@ pub fn is_closed(room: [Square], weave: Weave) -> Bool {
   )
 }
 
+// Whether an empty room has a way out to the open air.
+pub fn lets_air_in(room: [Square], weave: Weave) -> Bool {
+  claim result == not is_sheltered(room, weave.strands)
+
+  not is_closed(space_around(room, weave).keys(), weave)
+}
+
 pub fn find(weave: Weave) -> List<Ring> {
   var seen = Set<Square>(), open_air = Set<Square>(), rooms = List<List<Square>>()
   for row in 0..rows {
     for column in 0..columns {
       square = Square { row, column }
       if not is_empty(square, weave) or seen.has(square) { continue }
-      space = space_around(square, weave)
+      space = space_around([square], weave)
       seen.add_all(space)
       if space.any(part => part.neighbors().size < 4) {
         open_air.add_all(space)
@@ -78,11 +87,41 @@ pub fn find(weave: Weave) -> List<Ring> {
   })
 }
 
-// All the empty squares that can be reached from an empty one.
-fn space_around(start: Square, weave: Weave) -> Set<Square> {
-  var space = Set.of([start]), frontier: List<Square> = [start]
+spec fn has_spread(square: Square, space: Set<Square>, strands: [Strand]) -> Bool {
+  every next: Square {
+    if are_side_by_side(square, next) { space.has(next) or is_filled(next, strands) }
+  }
+}
+
+spec fn keeps_within_walls(space: Set<Square>, starts: [Square], strands: [Strand]) -> Bool {
+  every closed: List<Square> {
+    if encloses(closed, starts, strands) {
+      every square in space { closed.has(square) }
+    }
+  }
+}
+
+// All the empty squares that can be reached from some empty ones.
+fn space_around(starts: [Square], weave: Weave) -> Set<Square> {
+  // It spreads until grass or twigs stop it, and no further.
+  claim every square in starts { result.has(square) }
+  claim every square in result { has_spread(square, result, weave.strands) }
+  claim keeps_within_walls(result, starts, weave.strands)
+
+  var space = Set.of(starts), frontier = copy starts
   while frontier.pop() is some(square) {
-    for next in square.neighbors() {
+    invariant every part in frontier { space.has(part) }
+    invariant every part in space { frontier.has(part) or has_spread(part, space, weave.strands) }
+    invariant keeps_within_walls(space, starts, weave.strands)
+
+    neighbors = square.neighbors()
+    for at, next in neighbors {
+      invariant keeps_within_walls(space, starts, weave.strands)
+      invariant every done in neighbors[..at] { space.has(done) or is_filled(done, weave.strands) }
+      invariant every part in space {
+        part == square or frontier.has(part) or has_spread(part, space, weave.strands)
+      }
+
       if is_empty(next, weave) and space.add(next) { frontier.push(next) }
     }
   }

@@ -86,7 +86,11 @@ pub fn Square.next(self, direction: Direction) -> Square? {
 }
 
 // There are fewer than four at the edge of the grid.
-pub fn Square.neighbors(self) -> List<Square> { Direction.all.filter_map(way => @next(way)) }
+pub fn Square.neighbors(self) -> List<Square> {
+  claim every other: Square { result.has(other) == are_side_by_side(self, other) }
+
+  Direction.all.filter_map(way => @next(way))
+}
 
 // Returns none unless the squares are side by side.
 pub fn Square.direction_to(self, other: Square) -> Direction? {

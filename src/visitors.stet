@@ -1,5 +1,5 @@
 // The birds who come looking for a home, and what each of them wants.
-import ./rings { Ring, is_closed, is_sheltered, is_walled_in }
+import ./rings { Ring, is_closed, is_sheltered, is_walled_in, lets_air_in }
 import ./tree { Square }
 import ./weave { Weave }
 import ./wind { Wind }
@@ -21,6 +21,7 @@ pub type Complaint =
   | barely_woven(crossings: Int)
   | thin(spots: List<Square>)
   | flimsy
+  | loosely_lined
   | too_dry
   | too_green
   | unfinished
@@ -44,15 +45,14 @@ pub fn Visitor.inspect(
       :cavernous(room) => room == size and size > @max_room
       :barely_woven(count) => count == woven and woven < @crossings
       :thin(spots) => spots == ring.thin_spots and spots.size > @thin_spots
-      :flimsy => not is_walled_in(ring.room, storm_tossed.strands)
+      :flimsy => not is_sheltered(ring.room, storm_tossed.strands)
+      :loosely_lined => is_sheltered(ring.room, storm_tossed.strands)
+        and not is_walled_in(ring.room, storm_tossed.strands)
       :too_dry => @lining is :green and 2 * colors.0 < colors.0 + colors.1
       :too_green => @lining is :dry and 2 * colors.1 < colors.0 + colors.1
       :unfinished => any square in ring.room { held.has(square) }
     }
   }
-
-  // A ring is only said to tear open if the air would then get in.
-  claim if result.has(:flimsy) { not is_sheltered(ring.room, storm_tossed.strands) }
 
   var complaints = List<Complaint>()
   if ring.room.size < @min_room { complaints.push(:cramped(ring.room.size)) }
@@ -61,7 +61,14 @@ pub fn Visitor.inspect(
   crossings = ring.crossings(weave)
   if crossings < @crossings { complaints.push(:barely_woven(crossings)) }
   if ring.thin_spots.size > @thin_spots { complaints.push(:thin(ring.thin_spots)) }
-  if not is_closed(ring.room, @wind.blow(weave, now)) { complaints.push(:flimsy) }
+
+  // A lodger leaves a room that's widened, so it won't take one that its wind would widen.
+  after_wind = @wind.blow(weave, now)
+  if lets_air_in(ring.room, after_wind) {
+    complaints.push(:flimsy)
+  } else if not is_closed(ring.room, after_wind) {
+    complaints.push(:loosely_lined)
+  }
 
   (green, dry) = ring.green_and_dry(weave, now)
   match @lining {
@@ -96,6 +103,8 @@ fn Visitor.explain(self, complaint: Complaint) -> Text {
       "Daylight shows through at {places}. {if @thin_spots == 0 { "A snake could get in" } else { "I can bear {@thin_spots} such spots" }}."
     }
     :flimsy => "A {@wind.name} would tear this ring open."
+    :loosely_lined =>
+      "A {@wind.name} would strip grass from the lining, though no air would get in."
     :too_dry => "The lining has gone brown. I want at least half of it green."
     :too_green => "The lining is still damp. I want at least half of it dry."
     :unfinished => "Someone's still weaving in there."

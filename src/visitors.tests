@@ -69,6 +69,7 @@ test "a visitor puts every complaint into words" {
     :barely_woven(1),
     :thin(found.thin_spots[..4]),
     :flimsy,
+    :loosely_lined,
     :too_dry,
     :too_green,
     :unfinished,
@@ -80,6 +81,7 @@ test "a visitor puts every complaint into words" {
       "The walls have 1 crossing. I trust no fewer than 8."
       "Daylight shows through at c4 c10 d4 d10. I can bear 3 such spots."
       "A gust would tear this ring open."
+      "A gust would strip grass from the lining, though no air would get in."
       "The lining has gone brown. I want at least half of it green."
       "The lining is still damp. I want at least half of it dry."
       "Someone's still weaving in there."
