@@ -263,3 +263,17 @@ test "a lodger stays through a wind that its ring stands, and not one that opens
   colony.blow(:gale)
   expect colony.lodgers.is_empty()
 }
+
+test "a wind that comes late spares the strand that the forecast spared" {
+  var colony = nests.woven([nests.ring])
+  colony.expect_wind(:breeze, 20m - 1ms)
+  expect nests.play(edit colony, "ann", "wind").ends_with("It would take nothing of yours.")
+
+  // Both timers are 5 ms late, and the ring dries in that time.
+  colony.set_time(dawn + 20m - 30s + 4ms)
+  colony.warn_of(:breeze, 30s)
+  colony.set_time(dawn + 20m + 4ms)
+  colony.blow(:breeze)
+  expect colony.weave.has(1)
+  expect not colony.take_news().any(news => news.line.contains("your strand"))
+}
