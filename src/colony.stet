@@ -535,6 +535,11 @@ pub fn Colony.blow(edit self, wind: Wind) {
   claim wind.leaves(@weave.strands, old @weave.strands, @now)
   claim @weave.strands == wind.blow(old @weave, @now).strands
 
+  // **It takes just what was forecast,** however late it comes.
+  claim if old @forecast is some(forecast) {
+    @weave.strands == forecast.wind.blow(old @weave, forecast.due).strands
+  }
+
   after = wind.blow(@weave, @now)
   lost = @weave.lost_in(after)
   toll: Text = if lost.is_empty() {
