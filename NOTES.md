@@ -20,7 +20,7 @@
 - A loose tail starts on an empty square. A tip may end on a crossing.
 - A blade in a beak holds nothing up, and the wind doesn't touch it. It's lost when its bird leaves.
 - A blade that snaps stays in the beak, as long as it was when it broke.
-- The forecast judges dryness at the time that the wind is due, and the wind at the time that it blows. On a busy server that can be a moment later.
+- A wind judges dryness at the time that it was due. If a busy server is late with it, no grass ages until it has blown.
 - A preview stops counting once what would fall has changed, so the next pull shows it afresh.
 - Pulling your own strand may bring down a neighbor's, who is then told.
 - The edge of the grid isn't a wall, and a wall between two closed spaces isn't thin. Crossings within 3 squares of a room count as its walls'.

@@ -53,6 +53,10 @@ pub fn Fall.is_harmless(self) -> Bool { @others.is_empty() and @homeless.is_empt
 
 pub data Forecast { wind: Wind, due: MonotonicTime }
 
+pub fn Forecast.announcement(self, now: MonotonicTime) -> Text {
+  "A {@wind.name} is {(@due - now).ms().ceil_div(1000).with_noun("second", "seconds")} away."
+}
+
 pub type Refusal = no_blade | beak_is_full | no_such_strand | guarded_by(Text)
 
 pub type Colony {
@@ -115,6 +119,10 @@ pub type Colony {
 
   claim every pub method except [set_time] { @now == old @now }
 
+  // **The wind that was forecast is the next to blow,** and no grass dries while it's overdue.
+  claim every pub method except [expect_wind, blow] { @forecast == old @forecast }
+  claim if @forecast is some(next) { @now <= next.due }
+
   // **Only a tug or a pull counts as a preview.**
   claim every pub method except [tug, pull] {
     every name, bird in @birds {
@@ -124,8 +132,10 @@ pub type Colony {
 
 pub fn Colony.new(now: MonotonicTime) -> Colony { Colony { now } }
 
-// The hub calls this before each change.
-pub fn Colony.set_time(edit self, now: MonotonicTime) { @now = now }
+// The hub calls this before each change. Time waits for a wind whose timer is late.
+pub fn Colony.set_time(edit self, now: MonotonicTime) {
+  @now = if @forecast is some(next) { min(now, next.due) } else { now }
+}
 
 // ## News
 
@@ -509,38 +519,43 @@ spec fn Colony.shown_for(self, name: Name, pulled: StrandId) -> Fall? {
 // ## Wind
 
 pub fn Colony.expect_wind(edit self, wind: Wind, after: Duration) {
+  require after >= 0s
+
   @forecast = Forecast { wind, due: @now + after }
 }
 
-// The strands that a wind would take at that time, if nobody weaves or pulls until then.
-pub fn Colony.at_risk(self, wind: Wind, due: MonotonicTime) -> List<Strand> {
-  // **The forecast is what the wind will take,** since `blow` leaves this same weave at that time.
-  claim every strand: Strand {
+fn Colony.next_wind(self) -> Forecast { @forecast else panic("a wind is forecast before it comes") }
+
+// The strands that the next wind would take, if nobody weaves or pulls until then.
+pub fn Colony.at_risk(self) -> List<Strand> {
+  // **The forecast is what the wind will take,** since `blow` leaves this same weave.
+  claim @forecast is some(next) and every strand: Strand {
     result.has(strand)
-      == (@weave.strands.has(strand) and not wind.blow(@weave, due).strands.has(strand))
+      == (@weave.strands.has(strand) and not next.wind.blow(@weave, next.due).strands.has(strand))
   }
 
+  Forecast { wind, due } = @next_wind()
   @weave.lost_in(wind.blow(@weave, due))
 }
 
-pub fn Colony.warn_of(edit self, wind: Wind, after: Duration) {
-  @tell_everyone("The leaves stir. A {wind.name} is {after.seconds()} seconds away.")
-  @tell_weavers(@at_risk(wind, @now + after), except: none, "Type `wind` to see why it would take")
+pub fn Colony.warn_of_wind(edit self) {
+  next = @next_wind()
+  @tell_everyone("The leaves stir. {next.announcement(@now)}")
+  @tell_weavers(@at_risk(), except: none, "Type `wind` to see why it would take")
 }
 
-pub fn Colony.blow(edit self, wind: Wind) {
-  claim every strand in @weave.strands { grip_on(strand, @weave.strands) >= wind.force }
+pub fn Colony.blow(edit self) {
+  // **The wind leaves just the sound work,** and takes just what was forecast, however late it is.
+  claim old @forecast is some(next)
+    and next.wind.leaves(@weave.strands, old @weave.strands, next.due)
+    and @weave.strands == next.wind.blow(old @weave, next.due).strands
+    and every strand in @weave.strands { grip_on(strand, @weave.strands) >= next.wind.force }
 
-  // **The wind leaves just the sound work,** as dry as it is now.
-  claim wind.leaves(@weave.strands, old @weave.strands, @now)
-  claim @weave.strands == wind.blow(old @weave, @now).strands
+  claim @forecast is none
 
-  // **It takes just what was forecast,** however late it comes.
-  claim if old @forecast is some(forecast) {
-    @weave.strands == forecast.wind.blow(old @weave, forecast.due).strands
-  }
-
-  after = wind.blow(@weave, @now)
+  Forecast { wind, due } = @next_wind()
+  @forecast = none
+  after = wind.blow(@weave, due)
   lost = @weave.lost_in(after)
   toll: Text = if lost.is_empty() {
     "Everything holds"

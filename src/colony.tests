@@ -147,8 +147,9 @@ test "the wind takes what it warned of, and tells each weaver" {
   colony.begin("bo", "b10", [:down, :right])
   expect colony.wrap("bo", none).stays
 
-  colony.warn_of(:gust, 30s)
-  colony.blow(:gust)
+  colony.expect_wind(:gust, 30s)
+  colony.warn_of_wind()
+  colony.blow()
   expect colony.weave.strands.map(strand => strand.id) == [4]
   expect colony.take_news().filter(news => news.to == "ann").map(news => news.line) == [
     "The leaves stir. A gust is 30 seconds away.",
@@ -162,13 +163,14 @@ test "the warning and the wind go by how dry the grass is when the wind blows" {
   var colony = nests.woven([nests.ring])
   (blows_at, is_dry) = each((dawn + 20m - 1ms, false), (dawn + 20m, true))
   colony.set_time(blows_at - 30s)
-  colony.warn_of(:breeze, 30s)
+  colony.expect_wind(:breeze, 30s)
+  colony.warn_of_wind()
   expect colony.take_news()
       .has(News { to: "ann", line: "Type `wind` to see why it would take your strand 1." })
     == is_dry
 
   colony.set_time(blows_at)
-  colony.blow(:breeze)
+  colony.blow()
   expect colony.weave.has(1) != is_dry
 }
 
@@ -257,10 +259,10 @@ test "only its builders can weave in a home, and the lodger then leaves" {
 
 test "a lodger stays through a wind that its ring stands, and not one that opens it" {
   var colony = with_finch()
-  colony.blow(:gale)
+  nests.blow(edit colony, :gale)
   expect colony.lodgers.size == 1
   colony.set_time(dawn + 20m)
-  colony.blow(:gale)
+  nests.blow(edit colony, :gale)
   expect colony.lodgers.is_empty()
 }
 
@@ -271,9 +273,22 @@ test "a wind that comes late spares the strand that the forecast spared" {
 
   // Both timers are 5 ms late, and the ring dries in that time.
   colony.set_time(dawn + 20m - 30s + 4ms)
-  colony.warn_of(:breeze, 30s)
+  colony.warn_of_wind()
   colony.set_time(dawn + 20m + 4ms)
-  colony.blow(:breeze)
+  colony.blow()
   expect colony.weave.has(1)
   expect not colony.take_news().any(news => news.line.contains("your strand"))
+}
+
+test "straw that's woven while a wind is overdue still snaps, and time then goes on" {
+  var colony = nests.woven(["fetch start b2 s 3 e n 2 wrap", "fetch start b4 s 3 e n 2 wrap"])
+  colony.expect_wind(:breeze, 3m)
+  colony.set_time(dawn + 3m + 5ms)
+  expect nests.play(edit colony, "bo", "fetch straw start d1 e o u o u e 11 done")
+    .contains("Strand 3 holds, with grip 3.")
+  colony.blow()
+  expect colony.weave.strands.map(strand => strand.id) == [1, 2]
+
+  colony.set_time(dawn + 4m)
+  expect colony.now == dawn + 4m
 }

@@ -51,9 +51,10 @@ fn make_move(edit colony: Colony, name: Name, move: Move) {
       expect colony.join(name)
     }
     :blow(wind) => {
-      forecast = colony.at_risk(wind, colony.now)
+      colony.expect_wind(wind, 0s)
+      forecast = colony.at_risk()
       before = copy colony.weave
-      colony.blow(wind)
+      colony.blow()
       expect before.lost_in(colony.weave) == forecast
     }
     :dry_out => colony.set_time(colony.now + 20m)

@@ -3,6 +3,7 @@ import ./cloth { dawn }
 import ./colony { Colony, Name }
 import ./commands
 import ./protocol
+import ./wind { Wind }
 
 // A room of 4 by 5 under the top left branch.
 pub const ring = "fetch start b4 down 5 right 6 up 4 wrap"
@@ -14,6 +15,12 @@ pub const right_wall = "fetch start b11 s w o w s e u e s w o w s e u e done"
 // Plays a line, and returns the reply.
 pub fn play(edit colony: Colony, name: Name, line: Str) -> Text {
   commands.run(edit colony, name, protocol.parse(line) catch e { panic("{e.reason}") })
+}
+
+// The wind blows at once.
+pub fn blow(edit colony: Colony, wind: Wind) {
+  colony.expect_wind(wind, 0s)
+  colony.blow()
 }
 
 // Ann weaves each line, which has to end in a strand that holds. Bo is there too.

@@ -22,9 +22,9 @@ fn send_winds() {
     calm = shortest_calm + Duration.from_ms(Random.below((longest_calm - shortest_calm).ms()))
     happen(colony => colony.expect_wind(wind, calm))
     if tasks.sleep(calm - warning_time) is not :woke { return }
-    happen(colony => colony.warn_of(wind, warning_time))
+    happen(colony => colony.warn_of_wind())
     if tasks.sleep(warning_time) is not :woke { return }
-    happen(colony => colony.blow(wind))
+    happen(colony => colony.blow())
   }
 }
 

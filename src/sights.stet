@@ -68,10 +68,10 @@ fn describe(colony: Colony, strand: Strand) -> Text {
 }
 
 pub fn forecast(colony: Colony, name: Name) -> Text {
-  Forecast { wind, due } = colony.forecast else return "The air is still."
-  seconds = max((due - colony.now).ms().ceil_div(1000), 0)
-  outlook = "A {wind.name} is {seconds.with_noun("second", "seconds")} away. A strand will need {wind.force} grip."
-  mine = colony.at_risk(wind, due).filter(strand => strand.weaver == name)
+  next = colony.forecast else return "The air is still."
+  Forecast { wind, due } = next
+  outlook = "{next.announcement(colony.now)} A strand will need {wind.force} grip."
+  mine = colony.at_risk().filter(strand => strand.weaver == name)
   if mine.is_empty() { return "{outlook}\nIt would take nothing of yours." }
 
   reasons = mine.map(strand => match wind.weakness(strand, colony.weave, due) {

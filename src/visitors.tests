@@ -101,6 +101,6 @@ test "a loose tuft inside a sound ring isn't said to tear it open" {
       "A breeze would strip grass from the lining, though no air would get in."
     """)
 
-  colony.blow(:breeze)
+  nests.blow(edit colony, :breeze)
   expect nests.play(edit colony, "ann", "sing finch").contains("and settles in.")
 }
