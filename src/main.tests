@@ -117,6 +117,13 @@ test "a flood of lines is paced, and all of it is answered" {
   })
 }
 
+test "a flood of names that are taken is paced too" {
+  with_server(() => {
+    join(["ann"])
+    expect send("other", "ann\n".repeat(150)).count("is here already") < 120
+  })
+}
+
 test "a blade dries in an idle bird's beak, and then the bird dozes off" {
   with_server(() => {
     join(["ann"])
