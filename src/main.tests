@@ -124,6 +124,28 @@ test "a flood of names that are taken is paced too" {
   })
 }
 
+test "lines of every kind are paced alike, with a name or without" {
+  (has_name, line) = each(
+    (false, "ann"),
+    (false, "no name"),
+    (false, ""),
+    (true, "who"),
+    (true, "dance"),
+    (true, "\u{1b}"),
+    (true, "a".repeat(513)),
+  )
+  with_server(() => {
+    join(["ann"])
+    _ = if has_name { send("bo", "bo") } else { receive("bo") }
+    wait(1s)
+
+    // Each of these lines gets one line in reply.
+    early = write_bytes("bo", "{line}\n".repeat(125), 1s).bytes().utf8_lossy().count("\n")
+    wait(10s)
+    expect 100 <= early < 120 and early + receive("bo").count("\n") == 125
+  })
+}
+
 test "a blade dries in an idle bird's beak, and then the bird dozes off" {
   with_server(() => {
     join(["ann"])
