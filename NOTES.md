@@ -29,4 +29,4 @@
 - Only the birds whose strands lined a room when its lodger moved in can weave inside it.
 - A name is 1 to 16 letters, in any case. A line is at most 512 bytes, with no control characters.
 - The tree holds 200 connections. One is closed after 30 minutes without a line, or one minute before it has a name.
-- After a burst of 100 lines, a bird's lines are taken at 10 a second. A bird that's 64 KB behind with its news misses some, and is told so.
+- After a burst of 100 lines, a connection's lines are taken at 10 a second, whatever they hold. A bird that's 64 KB behind with its news misses some, and is told so.

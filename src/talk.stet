@@ -32,20 +32,20 @@ fn leave(name: Name) {
 
 pub fn handle_connection(edit connection: listener.Connection) {
   connection.send("The Weaverbird Colony. What's your name?\n")
-  member = join(edit connection)
+  var turns = Bucket.full(pace, Clock.monotonic())
+  member = join(edit connection, edit turns)
   advice = hub.change(colony => help.first_steps(colony))
   connection.send("Welcome to the thorn tree, {member.name}.\n{advice}\n")
   connection.idle_timeout = max_idle_time
 
-  var turns = Bucket.full(pace, Clock.monotonic())
   loop {
+    wait_for_turn(edit connection, edit turns)
     line = next_line(edit connection, member.name) catch :too_long {
       connection.skip_line()
       connection.send("That line is too long.\n")
       continue
     }
 
-    wait_for_turn(edit connection, edit turns)
     text = protocol.printable(line) else {
       connection.send("Send plain text, with no control characters.\n")
       continue
@@ -63,8 +63,9 @@ pub fn handle_connection(edit connection: listener.Connection) {
   }
 }
 
-fn join(edit connection: listener.Connection) -> Member {
+fn join(edit connection: listener.Connection, edit turns: Bucket) -> Member {
   loop {
+    wait_for_turn(edit connection, edit turns)
     connection.mark_idle()
     name = Name.of(connection.read_line(max_line_size).utf8_lossy().trim().lower_ascii()) else {
       connection.send("A name is 1 to {max_name_size} letters. What's your name?\n")
@@ -86,6 +87,7 @@ fn next_line(edit connection: listener.Connection, name: Name) -> List<u8> {
   }
 }
 
+// This comes before a line is read, so that even one that's refused takes a turn.
 fn wait_for_turn(edit connection: listener.Connection, edit turns: Bucket) {
   while turns.try_take(pace, Clock.monotonic()) is :wait(delay) {
     connection.flush()
