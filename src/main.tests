@@ -89,6 +89,16 @@ test "a connection has one minute to give a name" {
   })
 }
 
+test "a connection can't put off giving a name with a byte now and then" {
+  with_server(() => {
+    _ = write_bytes("shy", "a", 1s)
+    wait(40s)
+    _ = write_bytes("shy", "a", 1s)
+    wait(25s)
+    expect write_bytes("shy", "", 1s).is_closed()
+  })
+}
+
 test "a web page can't post its way into the tree" {
   with_server(() => {
     reply = write_bytes("browser", "POST / HTTP/1.1\r\nHost: tree\r\n\r\neve\n", 1s)
