@@ -99,6 +99,39 @@ test "a connection can't put off giving a name with a byte now and then" {
   })
 }
 
+test "only a name, and then only a whole line, keeps a connection's place" {
+  (opening, dribble, limit) = each(
+    ("", "a", 1m),
+    ("", "\n", 1m),
+    ("", "no name\n", 1m),
+    ("ann\n", "a", 30m),
+    ("ann\n", "a".repeat(600), 30m),
+  )
+  with_server(() => {
+    _ = write_bytes("slow", opening, 1s)
+    for _ in 0..3 {
+      wait(limit / 4)
+      expect not write_bytes("slow", dribble, 1s).is_closed()
+    }
+
+    wait(limit / 4 + 1s)
+    goodbye = write_bytes("slow", "", 1s)
+    expect goodbye.is_closed() and goodbye.bytes().ends_with("you doze off.\n")
+  })
+}
+
+test "a bird that sends a line within each 30 minutes stays" {
+  with_server(() => {
+    join(["ann"])
+    for _ in 0..3 {
+      wait(29m)
+      _ = send("ann", "")
+    }
+
+    expect send("ann", "who").ends_with("In the tree: ann.\n")
+  })
+}
+
 test "a web page can't post its way into the tree" {
   with_server(() => {
     reply = write_bytes("browser", "POST / HTTP/1.1\r\nHost: tree\r\n\r\neve\n", 1s)
