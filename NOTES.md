@@ -28,5 +28,5 @@
 - A visitor won't move in while a blade is in the room. A lodger stays until its room is opened, widened or woven into, however its walls age.
 - Only the birds whose strands lined a room when its lodger moved in can weave inside it.
 - A name is 1 to 16 letters, in any case. A line is at most 512 bytes, with no control characters.
-- The tree holds 200 connections. One is closed after 30 minutes without a line, or one minute before it has a name.
+- The tree holds 200 connections. One is closed after 30 minutes without a whole line, or if it has no name a minute after it arrives.
 - After a burst of 100 lines, a connection's lines are taken at 10 a second, whatever they hold. A bird that's 64 KB behind with its news misses some, and is told so.

@@ -10,6 +10,7 @@ import ./hub
 import ./protocol
 
 const max_line_size = 512
+const max_time_to_join = 1m
 const max_idle_time = 30m
 
 // Lines that come faster than this wait their turn, so that one bird can't crowd out the others.
@@ -33,15 +34,14 @@ fn leave(name: Name) {
 pub fn handle_connection(edit connection: listener.Connection) {
   connection.send("The Weaverbird Colony. What's your name?\n")
   var turns = Bucket.full(pace, Clock.monotonic())
-  member = join(edit connection, edit turns)
+  member = tasks.limit_waits(max_time_to_join, () => join(edit connection, edit turns))
   advice = hub.change(colony => help.first_steps(colony))
   connection.send("Welcome to the thorn tree, {member.name}.\n{advice}\n")
   connection.idle_timeout = max_idle_time
 
   loop {
     wait_for_turn(edit connection, edit turns)
-    line = next_line(edit connection, member.name) catch :too_long {
-      connection.skip_line()
+    line = tasks.limit_waits(max_idle_time, () => next_line(edit connection, member.name)) else {
       connection.send("That line is too long.\n")
       continue
     }
@@ -77,13 +77,21 @@ fn join(edit connection: listener.Connection, edit turns: Bucket) -> Member {
   }
 }
 
-// Sends the bird its news until a line arrives.
-fn next_line(edit connection: listener.Connection, name: Name) -> List<u8> {
+// Sends the bird its news until a line arrives. Returns none for one that's too long.
+fn next_line(edit connection: listener.Connection, name: Name) -> List<u8>? {
   loop {
     connection.send(hub.take_news(name))
     connection.mark_idle()
-    return connection.read_line_or(max_line_size, hub.news_key(name), () => hub.has_news(name))
-      else continue
+    line = connection.read_line_or(
+      max_line_size,
+      hub.news_key(name),
+      () => hub.has_news(name),
+    ) catch :too_long {
+      connection.skip_line()
+      return none
+    }
+
+    if line is not none { return line }
   }
 }
 
