@@ -10,6 +10,7 @@ import time
 
 PORT = int(os.environ["PORT"])
 MAX_BIRDS = 200
+NAMES = [a + b for a in string.ascii_lowercase for b in string.ascii_lowercase][:MAX_BIRDS]
 
 
 class Bird:
@@ -49,8 +50,7 @@ def fill_tree(birds):
 
 
 def play():
-    letters = string.ascii_lowercase
-    birds = [Bird(letters[i // 26] + letters[i % 26]) for i in range(MAX_BIRDS)]
+    birds = [Bird(name) for name in NAMES]
     assert birds[-1].company == MAX_BIRDS
     with socket.create_connection(("127.0.0.1", PORT), timeout=60) as extra:
         assert b"full" in extra.recv(1000)
@@ -78,12 +78,44 @@ def play():
     print(f"{strands} strands, and the longest wait for a reply was {max(waits):.2f} s")
 
 
-command = [os.environ["PROGRAM"], "--listen", f"127.0.0.1:{PORT}"]
-server = subprocess.Popen(command, stdout=subprocess.PIPE)
-try:
-    assert server.stdout.readline().startswith(b"listening on")
-    play()
-    server.terminate()
-    assert server.wait(20) == 0
-finally:
-    server.kill()
+def fastest_reply(birds, line):
+    """The best of many tries, which a busy machine hardly changes."""
+    times = []
+    for bird in birds * 10:
+        began = time.monotonic()
+        bird.ask(line)
+        times.append(time.monotonic() - began)
+    return min(times)
+
+
+def hang_from_one_strand(birds):
+    """Weaves a mat of 23 strands, which all fall with the first."""
+    lines = ["fetch start k2 s 8 e n 7 e s 7 done"]
+    lines += [f"fetch straw start {row}1 e o u o e 13 done" for row in "mno"]
+    lines += [f"fetch start l{column} s o u o s 3 done" for column in range(6, 17) if column % 4]
+    lines += [f"fetch start l{column} s o u o done" for column in (5, 8, 12, 16, 17)]
+    lines += [f"fetch start {row}{column} e o u o done" for row in "pqr" for column in (8, 12)]
+    for bird, line in zip(birds, lines):
+        assert "holds" in bird.ask(line), line
+
+
+def keep_previews():
+    birds = [Bird(name) for name in NAMES]
+    hang_from_one_strand(birds)
+    before = fastest_reply(birds[:10], "help")
+    for bird in birds:
+        assert "strand 23" in bird.ask("tug 1")
+    after = fastest_reply(birds[:10], "help")
+    assert after < 3 * before, f"previews slowed a reply {after / before:.1f} times"
+
+
+for game in [play, keep_previews]:
+    command = [os.environ["PROGRAM"], "--listen", f"127.0.0.1:{PORT}"]
+    server = subprocess.Popen(command, stdout=subprocess.PIPE)
+    try:
+        assert server.stdout.readline().startswith(b"listening on")
+        game()
+        server.terminate()
+        assert server.wait(20) == 0
+    finally:
+        server.kill()
