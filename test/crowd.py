@@ -109,7 +109,30 @@ def keep_previews():
     assert after < 3 * before, f"previews slowed a reply {after / before:.1f} times"
 
 
-for game in [play, keep_previews]:
+def pile_up():
+    """Most birds leave all that the server keeps for one: a blade, a preview and a full outbox.
+    A line that goes to every bird should cost no more than it did."""
+    talkers = [Bird(name) for name in NAMES[:40]]
+    idlers = [Bird(name) for name in NAMES[40:]]
+    hang_from_one_strand(talkers)
+    before = fastest_reply(talkers[:10], "say hello")
+
+    squares = [f"{row}{column}" for row in "efghi" for column in [*range(1, 17), *range(21, 37)]]
+    for bird, square in zip(idlers, squares):
+        assert f"Tip at {square}" in bird.ask(f"fetch start {square}")
+        assert "strand 23" in bird.ask("tug 1")
+        # It stops reading now, and the system mustn't hold its backlog for it.
+        bird.socket.setsockopt(socket.SOL_SOCKET, socket.SO_RCVBUF, 32 << 10)
+
+    for bird in talkers[10:] * 45:
+        bird.ask("say " + "a" * 500)
+
+    after = fastest_reply(talkers[:10], "say hello")
+    assert after < 1.5 * before, f"what piled up slowed a reply {after / before:.1f} times"
+    assert any(line == "* You missed some news.\n" for line in idlers[0].lines)
+
+
+for game in [play, keep_previews, pile_up]:
     command = [os.environ["PROGRAM"], "--listen", f"127.0.0.1:{PORT}"]
     server = subprocess.Popen(command, stdout=subprocess.PIPE)
     try:
