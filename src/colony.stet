@@ -27,7 +27,8 @@ pub data Bird {
   view: View = View.around(first_perch),
   blade: Blade? = none,
   facing: Direction? = none,  // the way to the crossing that it was just asked about
-  shown: Fall? = none,        // the latest pull that this bird was shown
+  // the latest pull that it was shown, Frozen so changes don't copy it
+  shown: Frozen<Fall>? = none,
 }
 
 // The stitches of the blade in its beak, if any.
@@ -418,7 +419,7 @@ pub fn Colony.tug(edit self, name: Name, id: StrandId) -> Fall {
 
   if not @weave.has(id) { fail Refusal.no_such_strand }
   fall = @fall_to(@weave.without(id), id)
-  @bird_to_edit(name).shown = fall
+  @bird_to_edit(name).shown = Frozen.of(fall)
   fall
 }
 
@@ -497,7 +498,7 @@ pub fn Colony.pull(edit self, name: Name, id: StrandId) -> Pull {
   if not @weave.has(id) { fail Refusal.no_such_strand }
   after = @weave.without(id)
   fall = @fall_to(after, id)
-  if not fall.is_harmless() and @bird(name).shown != fall { return :warned(@tug(name, id)) }
+  if not fall.is_harmless() and @bird(name).shown?.value != fall { return :warned(@tug(name, id)) }
 
   @tell_weavers(fall.others, except: name, "{name} pulls out strand {id}, which brings down")
   @set_weave(after)
@@ -510,7 +511,7 @@ fn Colony.is_guarded(self, strand: Strand, from: Name) -> Bool {
 
 spec fn Colony.shown_for(self, name: Name, pulled: StrandId) -> Fall? {
   if @birds.get(name) is some(bird) and bird.shown is some(fall) and fall.pulled == pulled {
-    fall
+    fall.value
   } else {
     none
   }

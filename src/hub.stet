@@ -1,6 +1,6 @@
 // The state that all connections share: the colony, and the news that each bird has yet to be sent.
 // A change runs on a draft, so if it panics, the state stays as it was and the others carry on.
-import shared_state { SharedState, Table, Tx, Visitor }
+import shared_state { Queue, SharedState, Table, Tx, Visitor }
 import tasks
 import ./colony { Colony, Name, News }
 
@@ -11,12 +11,17 @@ const news_added = tasks.Notify.new()
 
 pub shared port Shared = SharedState<Hub>
 
-data Outbox { text: Text = "", is_full: Bool = false }
+// A change copies each row that it edits, but not what's in a Queue.
+type Outbox { lines: Queue<Text> = Queue(), size: Int = 0, is_full: Bool = false }
+
+fn Outbox.visit_tables(edit self, edit visitor: Visitor) { @lines.visit(edit visitor) }
 
 // The colony is Frozen so that emptying an outbox doesn't copy it.
 pub type Hub { colony: Frozen<Colony>, outboxes: Table<Name, Outbox> = Table() }
 
-fn Hub.visit_tables(edit self, edit visitor: Visitor) { @outboxes.visit(edit visitor) }
+fn Hub.visit_tables(edit self, edit visitor: Visitor) {
+  @outboxes.visit_with_rows(edit visitor, Outbox.visit_tables)
+}
 
 pub fn new() -> SharedState<Hub> {
   shared_state.new(Hub { colony: Frozen.of(Colony(Clock.monotonic())) }, Hub.visit_tables)
@@ -25,8 +30,10 @@ pub fn new() -> SharedState<Hub> {
 fn Hub.deliver(edit self, edit tx: Tx, news: News) {
   edit outbox = @outboxes.get_or_insert(news.to, Outbox {})
   if outbox.is_full { return }
-  outbox.is_full = outbox.text.size + news.line.size > max_outbox_size
-  outbox.text.add(if outbox.is_full { "* You missed some news.\n" } else { "* {news.line}\n" })
+  outbox.is_full = outbox.size + news.line.size > max_outbox_size
+  line: Text = if outbox.is_full { "* You missed some news.\n" } else { "* {news.line}\n" }
+  outbox.size += line.size
+  outbox.lines.push_back(line)
   tx.wake_all(news_key(news.to))
 }
 
@@ -51,7 +58,8 @@ pub fn has_news(name: Name) -> Bool { shared_state.read(Shared, hub => hub.outbo
 
 pub fn take_news(name: Name) -> Text {
   shared_state.change(Shared, (hub, _) => {
-    text: Text = hub.outboxes.get(name)?.text else ""
+    var text = ""
+    if hub.outboxes.get(name) is some(outbox) { outbox.lines.each(line => text.add(line)) }
     hub.outboxes.remove(name)
     text
   })
