@@ -118,6 +118,20 @@ pub type Colony {
     }
   }
 
+  // **Only a fresh blade is greener,** even if the old one is drawn back off the tree.
+  claim every pub method except [fetch] {
+    every name, bird in @birds {
+      if bird.blade is some(blade) {
+        (old self).beak(name) is some(was) and blade.dries_at == was.dries_at
+      }
+    }
+  }
+
+  // **A bird is here from when it joins until it leaves,** so its strands stay guarded.
+  claim every pub method except [join, leave] {
+    every name: Name { @birds.has(name) == (old @birds).has(name) }
+  }
+
   claim every pub method except [set_time] { @now == old @now }
 
   // **The wind that was forecast is the next to blow,** and no grass dries while it's overdue.
@@ -170,6 +184,10 @@ pub fn Colony.tell_others(edit self, name: Name, line: Str) {
 
 // Returns false if a bird of that name is already here.
 pub fn Colony.join(edit self, name: Name) -> Bool {
+  claim result == not (old @birds).has(name)
+  claim @birds.has(name) and @leaves_others_alone(old self, name)
+  claim result or identical(self, old self)
+
   if @birds.has(name) { return false }
   @birds[name] = Bird {}
   @tell_others(name, "{name} lands in the tree.")
@@ -178,6 +196,8 @@ pub fn Colony.join(edit self, name: Name) -> Bool {
 
 // The blade in its beak goes with it, and its strands stay.
 pub fn Colony.leave(edit self, name: Name) {
+  claim not @birds.has(name) and @leaves_others_alone(old self, name)
+
   @birds.swap_remove(name)
   @tell_others(name, "{name} flies off.")
 }
