@@ -71,7 +71,7 @@ pub type Colony {
 }
   // **Every lodger lives in a closed ring,** and has it to itself.
   claim every lodger in @lodgers { is_walled_in(lodger.room, @weave.strands) }
-  claim @lodgers.all_distinct(lodger => lodger.room)
+  claim every square: Square { @lodgers.count(lodger => lodger.room.has(square)) <= 1 }
 
   // Only a visit brings a lodger, who stays for as long as its room is closed.
   claim every pub method except [sing, drop_in] {
@@ -596,7 +596,7 @@ fn Colony.builders_of(self, room: [Square]) -> List<Text> {
 }
 
 fn Colony.lodger_in(self, ring: Ring) -> read Lodger? {
-  @lodgers.first_where(lodger => lodger.room == ring.room)
+  @lodgers.first_where(lodger => lodger.room.any(square => ring.room.has(square)))
 }
 
 // This visitor has moved into the room if it's pleased, and the lodgers are otherwise as before.
@@ -616,7 +616,10 @@ spec fn Colony.has_lodged(
 
 // The visitor moves in if it has no complaints.
 fn Colony.visit(edit self, visitor: Visitor, ring: Ring) -> List<Complaint> {
-  proved require every lodger in @lodgers { lodger.room != ring.room }
+  proved require every lodger in @lodgers {
+    every square in lodger.room { not ring.room.has(square) }
+  }
+
   claim result == visitor.inspect(ring, old @weave, (old self).held(except: none), old @now)
   claim @has_lodged(visitor, ring.room, result.is_empty(), old @lodgers)
 
