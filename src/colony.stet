@@ -529,6 +529,21 @@ fn Colony.is_guarded(self, strand: Strand, from: Name) -> Bool {
   strand.weaver != from and @is_here(strand.weaver)
 }
 
+// At most one strand has gone, and no lodger, beyond what the bird had been shown `before`.
+pub spec fn Colony.holds_no_surprise(self, before: Colony, name: Name) -> Bool {
+  any pulled: StrandId {
+    shown = before.shown_for(name, pulled)
+    (every strand in before.weave.strands {
+      @weave.strands.has(strand)
+        or strand.id == pulled
+        or (shown is some(fall) and fall.others.has(strand))
+    })
+      and every lodger in before.lodgers {
+        @lodgers.has(lodger) or (shown is some(fall) and fall.homeless.has(lodger))
+      }
+  }
+}
+
 spec fn Colony.shown_for(self, name: Name, pulled: StrandId) -> Fall? {
   if @birds.get(name) is some(bird) and bird.shown is some(fall) and fall.pulled == pulled {
     fall.value

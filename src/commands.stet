@@ -11,6 +11,9 @@ pub fn run(edit colony: Colony, name: Name, command: Command) -> Text {
   // **No command but `pull` takes a strand.**
   claim command is :pull(_) or (old colony.weave.strands).is_prefix_of(colony.weave.strands)
 
+  // **A pull never counts as its own preview.**
+  claim if command is :pull(_) { colony.holds_no_surprise(old colony, name) }
+
   // **No command touches another bird,** its blade or the preview that it was shown.
   claim colony.leaves_others_alone(old colony, name)
 

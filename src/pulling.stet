@@ -10,6 +10,8 @@ pub fn tug(edit colony: Colony, name: Name, target: Target) -> Text {
 }
 
 pub fn pull(edit colony: Colony, name: Name, target: Target) -> Text {
+  claim colony.holds_no_surprise(old colony, name)
+
   match colony.pull(name, find(colony, target)) {
     :warned(fall) => "{preview(colony, name, fall)}\nTo go ahead, `pull {fall.pulled}` again."
     :pulled(fall) => {
