@@ -2,8 +2,10 @@
 
 ## Open questions
 - **Should the tree outlive the server?** SPEC.md doesn't ask for saving, so the tree is kept in memory, and a restart clears it.
-- **Who may pull a neighbor's strand?** SPEC.md doesn't say, and has no passwords, so anyone can take a name that isn't in use. So a bird's grass is its own while it's in the tree, and anybody's while it's away.
+- **Who may pull a neighbor's strand?** SPEC.md doesn't say, and has no passwords, so anyone can take a name that isn't in use. So a bird's grass is its own while it's in the tree, and anybody's while it's away, from the moment that its connection drops. The alternative is a password, or a grace period.
 - **How many crossings or wraps are "enough"?** One wrap, or two changes between over and under. The wind asks for more.
+- **Which crossings are a ring's walls?** Any within 3 squares of the room, which reaches the binding of a double wall. So a bare ring gets credit for a neighbor's mat, even across a branch. The alternative is to count only those on strands that line the room or cross its lining.
+- **Should one address be limited?** The pace is for each connection, so a client that keeps reconnecting gets a fresh burst each time and can flood the news. A limit for each address would stop that, but would also slow players who share one.
 
 ## Rules that must always hold
 1. Every crossing has exactly one strand on top, and it's the one that the weaver chose.
@@ -23,7 +25,7 @@
 - A wind judges dryness at the time that it was due. If a busy server is late with it, no grass ages until it has blown.
 - A preview stops counting once what would fall has changed, so the next pull shows it afresh.
 - Pulling your own strand may bring down a neighbor's, who is then told.
-- The edge of the grid isn't a wall, and a wall between two closed spaces isn't thin. Crossings within 3 squares of a room count as its walls'.
+- The edge of the grid isn't a wall, and a wall between two closed spaces isn't thin.
 - A visitor also refuses a ring that its wind would widen without opening, and says that the lining would be stripped.
 - A visitor won't move in while a blade is in the room. A lodger stays until its room is opened, widened or woven into, however its walls age.
 - Only the birds whose strands lined a room when its lodger moved in can weave inside it.
