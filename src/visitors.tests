@@ -1,4 +1,5 @@
 import ./cloth { dawn }
+import ./colony { Colony }
 import ./nests { fine_nest, left_wall, right_wall, ring, woven }
 
 fn complaints(visitor: Visitor, lines: [Text], age: Duration = 0s) -> List<Complaint> {
@@ -103,4 +104,91 @@ test "a loose tuft inside a sound ring isn't said to tear it open" {
 
   nests.blow(edit colony, :breeze)
   expect nests.play(edit colony, "ann", "sing finch").contains("and settles in.")
+}
+
+// ## Which crossings are in a ring's walls
+
+// What a hen says of the crossings in the ring nearest to a square.
+fn hen_on_walls(edit colony: Colony, square: Str) -> Text {
+  _ = nests.play(edit colony, "ann", "look {square}")
+  reply = nests.play(edit colony, "ann", "sing hen")
+  (reply.cut_text("The walls have ").1 else panic("she didn't mention the walls")).cut('.').0
+}
+
+// A bare ring under the lower branch, and bo's mat on top of that branch.
+fn ring_below_mat() -> Colony {
+  var colony = woven(["fetch start k4 s 3 e 4 n 2 wrap"])
+  for line in [
+    "fetch start b5 s 8 wrap",
+    "fetch start b6 s 8 wrap",
+    "fetch start b7 s 8 wrap",
+    "fetch start j4 e o u o done",
+    "fetch start i4 e u o u done",
+  ] {
+    expect nests.play(edit colony, "bo", line).contains("holds, with grip")
+  }
+
+  _ = colony.take_news()
+  colony
+}
+
+test "a finch gives a bare ring no credit for a mat across the branch" {
+  var colony = ring_below_mat()
+  _ = nests.play(edit colony, "ann", "look l6")
+  expect nests.play(edit colony, "ann", "sing finch").ends_with("""
+    and flies off.
+      "The walls have 0 crossings. I trust no fewer than 4."
+    """)
+  expect colony.lodgers.is_empty()
+}
+
+test "a finch who drops in gives it no credit either" {
+  var colony = ring_below_mat()
+  colony.drop_in(:finch, 1)
+  expect colony.take_news().map(news => news.line) == [
+    "A red-headed finch tugs at the ring round l6, and flies off.",
+    `  "The walls have 0 crossings. I trust no fewer than 4."`,
+  ]
+  expect colony.lodgers.is_empty()
+}
+
+// Ann hangs three loops, one inside another, and then weaves these lines.
+fn three_loops(bindings: [Str]) -> Colony {
+  var colony = woven([
+    "fetch start b4 s 3 e 4 n 2 wrap",
+    "fetch start b3 s 4 e 6 n 3 wrap",
+    "fetch start b2 s 5 e 8 n 4 wrap",
+  ])
+  for line in bindings {
+    expect nests.play(edit colony, "ann", line).contains("holds, with grip")
+  }
+
+  colony
+}
+
+test "outer loops count only while a strand binds them to the room" {
+  var colony = three_loops(["fetch start k5 n 3 o u done", "fetch start k7 n 3 u o done"])
+  expect hen_on_walls(edit colony, "c6") == "0 crossings"
+
+  expect nests.play(edit colony, "ann", "fetch start k6 n 3 o u o done").contains("Strand 6 holds")
+  expect hen_on_walls(edit colony, "c6") == "7 crossings"
+
+  expect nests.play(edit colony, "ann", "pull 6").contains("You pull out strand 6")
+  expect hen_on_walls(edit colony, "c6") == "0 crossings"
+}
+
+test "the walls reach one step from the lining, and no further" {
+  var colony = three_loops([
+    "fetch start k5 n 3 o u done",
+    "fetch start k6 n 3 u o done",
+    "fetch start b7 s 2 o u done",
+  ])
+  expect hen_on_walls(edit colony, "c5") == "4 crossings"
+}
+
+test "a double wall counts in full" {
+  var colony = woven(fine_nest.map(line => line[..]))
+  expect rings.find(colony.weave).map(found => found.crossings(colony.weave)) == [18]
+  _ = nests.play(edit colony, "ann", "look d7")
+  expect nests.play(edit colony, "ann", "sing hen").contains("and settles in.")
 }
