@@ -2,7 +2,7 @@
 // grass and twigs close in on every side, with space for a bird.
 import ./strand { Strand }
 import ./tree { Direction, Square, are_side_by_side, columns, rows }
-import ./weave { Weave }
+import ./weave { Weave, is_crossing_in, touches }
 
 // Crossings this close to a room count as part of its wall. That reaches the outer strand of a
 // double wall, whose binding has to turn on the inside.
@@ -164,7 +164,35 @@ pub fn Ring.distance(self, from: Square) -> Int {
   @room.map(square => square.distance(from)).min() else panic("a room has squares")
 }
 
+spec fn lines(strand: Strand, room: [Square]) -> Bool {
+  any stitch in strand.stitches {
+    any square in room { are_side_by_side(square, stitch.square) }
+  }
+}
+
+// It lines the room, or crosses a strand that does.
+spec fn is_wall_strand(strand: Strand, room: [Square], strands: [Strand]) -> Bool {
+  lines(strand, room) or any liner in strands { lines(liner, room) and touches(strand, liner) }
+}
+
+spec fn is_wall_crossing(square: Square, room: [Square], strands: [Strand]) -> Bool {
+  is_crossing_in(square, strands)
+    and (any inside in room {
+      -3 <= inside.row - square.row <= 3 and -3 <= inside.column - square.column <= 3
+    })
+    and any strand in strands { strand.has(square) and is_wall_strand(strand, room, strands) }
+}
+
 pub fn Ring.crossings(self, weave: Weave) -> Int {
+  // **A ring is judged by its own walls.** Each crossing in them counts once, and no other does.
+  claim if is_walled_in(@room, weave.strands) {
+    any counted: Set<Square> {
+      result == counted.size and every square: Square {
+        counted.has(square) == is_wall_crossing(square, @room, weave.strands)
+      }
+    }
+  }
+
   squares = Set.of(weave.strands.flat_map(strand => strand.stitches.map(stitch => stitch.square)))
   squares.count(square => weave.is_crossing(square) and @distance(square) <= wall_depth)
 }

@@ -78,19 +78,25 @@ pub fn survey(strands: [Strand], now: MonotonicTime) -> List<Survey> {
 
     wall = grass.filter(square => room.any(inside => is_beside(square, inside)))
     tops = wall.filter_map(square => layers[place(square)].sorted_by(layer => layer.height).last())
+    lining = Set.of(wall.flat_map(square => layers[place(square)].map(layer => layer.id)))
+    var wall_strands = copy lining
+    for here in layers {
+      if here.any(layer => lining.has(layer.id)) { wall_strands.extend(here.map(it => it.id)) }
+    }
+
     surveys.push(Survey {
       room,
       thin_spots: wall.filter(square => is_on_edge(square) or air.any(it => is_beside(square, it))),
       crossings: grass.count(square => {
-        layers[place(square)].size == 2 and room.any(inside => {
-          (inside.row - square.row).abs() <= 3 and (inside.column - square.column).abs() <= 3
-        })
+        layers[place(square)] is [one, other]
+          and (wall_strands.has(one.id) or wall_strands.has(other.id))
+          and room.any(inside => {
+            (inside.row - square.row).abs() <= 3 and (inside.column - square.column).abs() <= 3
+          })
       }),
       green: tops.count(top => not top.is_dry),
       dry: tops.count(top => top.is_dry),
-      lining: Set.of(wall.flat_map(square => layers[place(square)].map(layer => layer.id)))
-        .keys()
-        .sorted(),
+      lining: lining.keys().sorted(),
     })
   }
 
