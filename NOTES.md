@@ -4,7 +4,6 @@
 - **Should the tree outlive the server?** SPEC.md doesn't ask for saving, so the tree is kept in memory, and a restart clears it.
 - **Who may pull a neighbor's strand?** SPEC.md doesn't say, and has no passwords, so anyone can take a name that isn't in use. So a bird's grass is its own while it's in the tree, and anybody's while it's away, from the moment that its connection drops. The alternative is a password, or a grace period.
 - **How many crossings or wraps are "enough"?** One wrap, or two changes between over and under. The wind asks for more.
-- **Which crossings are a ring's walls?** Any within 3 squares of the room, which reaches the binding of a double wall. So a bare ring gets credit for a neighbor's mat, even across a branch. The alternative is to count only those on strands that line the room or cross its lining.
 - **Should one address be limited?** The pace is for each connection, so a client that keeps reconnecting gets a fresh burst each time and can flood the news. A limit for each address would stop that, but would also slow players who share one.
 
 ## Rules that must always hold
@@ -15,6 +14,7 @@
 5. While I'm in the tree, nobody else pulls my strands, or weaves through the blade in my beak.
 6. Dry grass never takes a bend or a wrap.
 7. A visitor moves in only to a closed ring that suits it, and otherwise says truly what's wrong.
+8. A visitor counts only crossings that are woven into the ring's own walls, and moves in only if those are enough.
 
 ## Other rules
 - A line of steps stops at the first one that's refused, and keeps those before it. A line with a word that isn't understood does nothing.

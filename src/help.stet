@@ -65,6 +65,8 @@ pub const commands = """
   They snap dry grass that runs over 10, 7 or 4 squares without a crossing.
   RINGS  Visitors want a closed room, with crossings in its walls. A thin spot is
   where one square of grass is all that keeps out the air.
+  WALLS  are the strands that line the room, and those that cross one of these.
+  A crossing counts if it's on a wall strand, and within 3 squares of the room.
   KEY    # twig   @ wrap   - | green   ~ : dry   = ! in a beak   x would fall
          F L H P  a finch, lovebird, hen or falcon at home
   """

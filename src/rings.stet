@@ -4,7 +4,7 @@ import ./strand { Strand }
 import ./tree { Direction, Square, are_side_by_side, columns, rows }
 import ./weave { Weave, is_crossing_in, touches }
 
-// Crossings this close to a room count as part of its wall. That reaches the outer strand of a
+// A wall's crossings count if they're this close to the room. That reaches the outer strand of a
 // double wall, whose binding has to turn on the inside.
 const wall_depth = 3
 
@@ -136,20 +136,54 @@ fn fits_a_bird(space: Set<Square>) -> Bool {
   }))
 }
 
+spec fn is_beside(square: Square, room: [Square]) -> Bool {
+  any inside in room { are_side_by_side(inside, square) }
+}
+
 // The squares of grass that line a closed room, in reading order.
 fn rim(room: [Square]) -> List<Square> {
+  claim every square: Square {
+    result.has(square)
+      == (is_beside(square, room) and not room.has(square) and not square.is_twig())
+  }
+
   inside = Set.of(room)
   around = Set.of(room.flat_map(square => square.neighbors()))
+  prove every part in room {
+    every next in part.neighbors() { around.has(next) }
+  }
+
+  prove every square: Square { around.has(square) == is_beside(square, room) }
   around
     .filter(square => not inside.has(square) and not square.is_twig())
     .keys()
     .sorted_by(square => (square.row, square.column))
 }
 
+spec fn lines(strand: Strand, room: [Square]) -> Bool {
+  any stitch in strand.stitches { is_beside(stitch.square, room) }
+}
+
 // The strands that line a closed room.
-pub fn lining(room: [Square], weave: Weave) -> List<Strand> {
-  squares = Set.of(rim(room))
+pub fn lining(room: [Square], weave: Weave) -> List<Strand> { strands_on(Set.of(rim(room)), weave) }
+
+// The strands that lie on any of these squares, on top or beneath.
+fn strands_on(squares: Set<Square>, weave: Weave) -> List<Strand> {
+  claim every strand: Strand {
+    result.has(strand)
+      == (weave.strands.has(strand)
+        and any stitch in strand.stitches { squares.has(stitch.square) })
+  }
+
   weave.strands.filter(strand => strand.stitches.any(stitch => squares.has(stitch.square)))
+}
+
+fn squares_of(strands: [Strand]) -> Set<Square> {
+  claim every square: Square {
+    result.has(square) == any strand in strands { strand.has(square) }
+  }
+
+  Set.of(strands.flat_map(strand => strand.stitches.map(stitch => stitch.square)))
 }
 
 // The square that a room is known by, where a lodger sits.
@@ -161,13 +195,10 @@ pub fn middle(room: [Square]) -> Square {
 }
 
 pub fn Ring.distance(self, from: Square) -> Int {
-  @room.map(square => square.distance(from)).min() else panic("a room has squares")
-}
+  claim every square in @room { result <= square.distance(from) }
+  claim any square in @room { result == square.distance(from) }
 
-spec fn lines(strand: Strand, room: [Square]) -> Bool {
-  any stitch in strand.stitches {
-    any square in room { are_side_by_side(square, stitch.square) }
-  }
+  @room.map(square => square.distance(from)).min() else panic("a room has squares")
 }
 
 // It lines the room, or crosses a strand that does.
@@ -175,11 +206,40 @@ spec fn is_wall_strand(strand: Strand, room: [Square], strands: [Strand]) -> Boo
   lines(strand, room) or any liner in strands { lines(liner, room) and touches(strand, liner) }
 }
 
+fn wall_strands(room: [Square], weave: Weave) -> List<Strand> {
+  claim if is_walled_in(room, weave.strands) {
+    every strand: Strand {
+      result.has(strand)
+        == (weave.strands.has(strand) and is_wall_strand(strand, room, weave.strands))
+    }
+  }
+
+  liners = lining(room, weave)
+  lined = squares_of(liners)
+  prove every liner in liners {
+    every stitch in liner.stitches { lined.has(stitch.square) }
+  }
+
+  walls = strands_on(lined, weave)
+  prove every liner in liners { walls.has(liner) }
+  prove every liner in liners {
+    every strand in weave.strands {
+      if touches(strand, liner) { walls.has(strand) }
+    }
+  }
+
+  walls
+}
+
+spec fn is_near(square: Square, room: [Square]) -> Bool {
+  any inside in room {
+    -3 <= inside.row - square.row <= 3 and -3 <= inside.column - square.column <= 3
+  }
+}
+
 spec fn is_wall_crossing(square: Square, room: [Square], strands: [Strand]) -> Bool {
   is_crossing_in(square, strands)
-    and (any inside in room {
-      -3 <= inside.row - square.row <= 3 and -3 <= inside.column - square.column <= 3
-    })
+    and is_near(square, room)
     and any strand in strands { strand.has(square) and is_wall_strand(strand, room, strands) }
 }
 
@@ -193,8 +253,28 @@ pub fn Ring.crossings(self, weave: Weave) -> Int {
     }
   }
 
-  squares = Set.of(weave.strands.flat_map(strand => strand.stitches.map(stitch => stitch.square)))
-  squares.count(square => weave.is_crossing(square) and @distance(square) <= wall_depth)
+  walls = squares_of(wall_strands(@room, weave))
+  prove if is_walled_in(@room, weave.strands) {
+    every square: Square {
+      walls.has(square) == any strand in weave.strands {
+        strand.has(square) and is_wall_strand(strand, @room, weave.strands)
+      }
+    }
+  }
+
+  counted = walls.filter(square => weave.is_crossing(square) and @distance(square) <= wall_depth)
+  prove every square: Square {
+    counted.has(square)
+      == (walls.has(square) and is_crossing_in(square, weave.strands) and is_near(square, @room))
+  }
+
+  prove if is_walled_in(@room, weave.strands) {
+    every square: Square {
+      counted.has(square) == is_wall_crossing(square, @room, weave.strands)
+    }
+  }
+
+  counted.size
 }
 
 // How many of the squares that line the room are green on top, and how many are dry.

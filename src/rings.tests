@@ -46,13 +46,27 @@ test "a wall on the edge of the grid is thin" {
   expect names(found.thin_spots) == "c1 c4 d1 d4 e2 e3"
 }
 
-test "a crossing counts if it's within 3 squares of the room" {
+test "a crossing counts if it's on a wall strand, and within 3 squares of the room" {
   (warp, weft, count) = each(
-    ("fetch start b12 s 2 done", "fetch start b13 s w o done", 1),
+    ("fetch start b12 s 2 done", "fetch start b13 s w o done", 0),
     ("fetch start b13 s 2 done", "fetch start b14 s w o done", 0),
+    // These wefts go on to cross the ring at c10.
+    ("fetch start b12 s 2 done", "fetch start b13 s w o w w u done", 2),
+    ("fetch start b13 s 2 done", "fetch start b14 s w o w 2 w u done", 1),
   )
   weave = woven([ring, warp, weft]).weave
   expect find(weave)[0].crossings(weave) == count
+}
+
+test "a strand that crosses the lining is a wall strand, however far away it crosses" {
+  // The room is c5 to d6. Strand 3 crosses its floor at e14, and comes back to cross 4 at f9.
+  weave = woven([
+    "fetch start b4 s 3 e 12 n 2 wrap",
+    "fetch start b7 s 2 s o done",
+    "fetch start b14 s 2 s o s w 6 done",
+    "fetch start k9 n 4 n o done",
+  ]).weave
+  expect find(weave)[0].crossings(weave) == 2
 }
 
 type Tuft = Int where 0 <= it < 30
