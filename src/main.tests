@@ -212,6 +212,21 @@ test "a shutdown says goodbye, and doesn't wait for an idle bird" {
   })
 }
 
+test "a client that keeps reconnecting can't drown out the game" {
+  with_server(() => {
+    join(["ann"])
+    began = checkpoint()
+    var heard = 0
+    for _ in 0..10 {
+      _ = send("bob", "bob\n{"say squawk\n".repeat(95)}quit")
+      close("bob")
+      heard += receive("ann").count("* bob ")
+    }
+
+    expect 30 <= heard <= 30 + (checkpoint().at - began.at) / 1000
+  })
+}
+
 // ## Weaving
 
 test "a ring stays up, and a neighbor sees it" {
