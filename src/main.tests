@@ -139,18 +139,6 @@ test "a web page can't post its way into the tree" {
   })
 }
 
-test "a bird that stops reading misses news, and holds nobody up" {
-  with_server(() => {
-    join(["ann", "bo"])
-    for _ in 0..400 {
-      expect send("ann", "say {"a".repeat(500)}").contains("You say")
-    }
-
-    expect (receive("bo") + receive("bo")).contains("* You missed some news.\n")
-    expect send("bo", "who").ends_with("In the tree: ann, bo.\n")
-  })
-}
-
 test "a flood of lines is paced, and all of it is answered" {
   with_server(() => {
     join(["ann"])

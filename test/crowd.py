@@ -1,6 +1,8 @@
 #!/usr/bin/env python3
 """Plays against the built server, over real sockets, with a crowded tree and as many birds
 as it allows."""
+import ipaddress
+import itertools
 import os
 import socket
 import string
@@ -11,11 +13,14 @@ import time
 PORT = int(os.environ["PORT"])
 MAX_BIRDS = 200
 NAMES = [a + b for a in string.ascii_lowercase for b in string.ascii_lowercase][:MAX_BIRDS]
+ADDRESSES = (str(ipaddress.ip_address("127.1.0.1") + n) for n in itertools.count())
 
 
 class Bird:
-    def __init__(self, name):
-        self.socket = socket.create_connection(("127.0.0.1", PORT), timeout=60)
+    def __init__(self, name, address=None):
+        """It has a loopback address to itself, unless it's given one."""
+        source = (address or next(ADDRESSES), 0)
+        self.socket = socket.create_connection(("127.0.0.1", PORT), 60, source)
         self.lines = self.socket.makefile("r", encoding="utf-8")
         assert "Welcome" in self.ask(name)
 
@@ -31,6 +36,12 @@ class Bird:
             if not got.startswith("* "):
                 reply += got
         raise AssertionError(f"the server hung up after {line!r}")
+
+    def quit(self, first=""):
+        """Sends some lines and leaves. Returns all that it was sent."""
+        with self.socket, self.lines:
+            self.socket.sendall(f"{first}quit\n".encode())
+            return self.lines.read()
 
 
 def fill_tree(birds):
@@ -83,7 +94,7 @@ def fastest_reply(birds, line):
     times = []
     for bird in birds * 10:
         began = time.monotonic()
-        bird.ask(line)
+        assert "out of breath" not in bird.ask(line)
         times.append(time.monotonic() - began)
     return min(times)
 
@@ -100,7 +111,7 @@ def hang_from_one_strand(birds):
 
 
 def keep_previews():
-    birds = [Bird(name) for name in NAMES]
+    birds = [Bird(name, "127.0.0.1") for name in NAMES]
     hang_from_one_strand(birds)
     before = fastest_reply(birds[:10], "help")
     for bird in birds:
@@ -124,15 +135,41 @@ def pile_up():
         # It stops reading now, and the system mustn't hold its backlog for it.
         bird.socket.setsockopt(socket.SOL_SOCKET, socket.SO_RCVBUF, 32 << 10)
 
-    for bird in talkers[10:] * 45:
-        bird.ask("say " + "a" * 500)
+    for count in (25, 20):
+        for bird in talkers[10:] * count:
+            assert "You say" in bird.ask("say " + "a" * 500)
+        # They come back from new addresses, since one hasn't the breath for it all.
+        for at in range(10, 40):
+            talkers[at].quit()
+            talkers[at] = Bird(NAMES[at])
 
     after = fastest_reply(talkers[:10], "say hello")
     assert after < 1.5 * before, f"what piled up slowed a reply {after / before:.1f} times"
     assert any(line == "* You missed some news.\n" for line in idlers[0].lines)
 
 
-for game in [play, keep_previews, pile_up]:
+def squawk():
+    """One client says all that it can, and reconnects to say more."""
+    ann = Bird("ann")
+    began = time.monotonic()
+    for _ in range(1000):
+        Bird("bob", "127.0.0.1").quit("say squawk\n" * 95)
+    seconds = time.monotonic() - began
+    heard = ann.quit().count("* bob ")
+    assert 30 <= heard <= 30 + seconds, f"{heard} pieces of chatter in {seconds:.1f} s"
+
+
+def many_addresses():
+    """The addresses that the server remembers shouldn't slow a line."""
+    birds = [Bird(name) for name in NAMES[:10]]
+    before = fastest_reply(birds, "say hello")
+    for _ in range(5000):
+        Bird("bob").quit()
+    after = fastest_reply(birds, "say hello")
+    assert after < 3 * before, f"remembered addresses slowed a reply {after / before:.1f} times"
+
+
+for game in [play, keep_previews, pile_up, squawk, many_addresses]:
     command = [os.environ["PROGRAM"], "--listen", f"127.0.0.1:{PORT}"]
     server = subprocess.Popen(command, stdout=subprocess.PIPE)
     try:
