@@ -4,7 +4,8 @@
 - **Should the tree outlive the server?** SPEC.md doesn't ask for saving, so the tree is kept in memory, and a restart clears it.
 - **Who may pull a neighbor's strand?** SPEC.md doesn't say, and has no passwords, so anyone can take a name that isn't in use. So a bird's grass is its own while it's in the tree, and anybody's while it's away, from the moment that its connection drops. The alternative is a password, or a grace period.
 - **How many crossings or wraps are "enough"?** One wrap, or two changes between over and under. The wind asks for more.
-- **Should one address be limited?** The pace is for each connection, so a client that keeps reconnecting gets a fresh burst each time and can flood the news. A limit for each address would stop that, but would also slow players who share one.
+- **Is one IPv6 address one client?** Each exact address has its own allowance of chatter, so that none uses up another's. But one IPv6 client often has a whole range of addresses, and so can get round the limit. The alternative is one allowance for each /64 or /48, which neighbors may then share.
+- **Should news of play be limited too?** Only chatter is. A client that keeps reconnecting can still flood a neighbor with news, by weaving through their strands and pulling out again, or everyone, by moving a lodger in and out.
 
 ## Rules that must always hold
 1. Every crossing has exactly one strand on top, and it's the one that the weaver chose.
@@ -15,6 +16,9 @@
 6. Dry grass never takes a bend or a wrap.
 7. A visitor moves in only to a closed ring that suits it, and otherwise says truly what's wrong.
 8. A visitor counts only crossings that are woven into the ring's own walls, and moves in only if those are enough.
+9. In any stretch of T seconds, one address makes at most 30 + T pieces of chatter, however it connects.
+10. Chatter never uses up another address's allowance, and running out never stops a bird from playing.
+11. What's remembered about addresses doesn't grow for as long as the server runs.
 
 ## Other rules
 - A line of steps stops at the first one that's refused, and keeps those before it. A line with a word that isn't understood does nothing.
@@ -32,3 +36,4 @@
 - A name is 1 to 16 letters, in any case. A line is at most 512 bytes, with no control characters.
 - The tree holds 200 connections. One is closed after 30 minutes without a whole line, or if it has no name a minute after it arrives.
 - After a burst of 100 lines, a connection's lines are taken at 10 a second, whatever they hold. A bird that's 64 KB behind with its news misses some, and is told so.
+- Chatter costs a piece even if no other bird is there to hear it. A `say` that's refused costs none, but is paced like any line.

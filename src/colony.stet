@@ -174,12 +174,6 @@ fn Colony.tell_everyone(edit self, line: Str) {
   for name in @birds.keys() { @news.push(News { to: name, line }) }
 }
 
-pub fn Colony.tell_others(edit self, name: Name, line: Str) {
-  for other in @birds.keys() {
-    if other != name { @news.push(News { to: other, line }) }
-  }
-}
-
 // ## Birds
 
 // Returns false if a bird of that name is already here.
@@ -190,7 +184,6 @@ pub fn Colony.join(edit self, name: Name) -> Bool {
 
   if @birds.has(name) { return false }
   @birds[name] = Bird {}
-  @tell_others(name, "{name} lands in the tree.")
   true
 }
 
@@ -199,7 +192,6 @@ pub fn Colony.leave(edit self, name: Name) {
   claim not @birds.has(name) and @leaves_others_alone(old self, name)
 
   @birds.swap_remove(name)
-  @tell_others(name, "{name} flies off.")
 }
 
 fn Colony.is_here(self, name: Str) -> Bool {

@@ -38,10 +38,8 @@ pub fn run(edit colony: Colony, name: Name, command: Command) -> Text {
     }
     :help => help.commands
     :who => "In the tree: {colony.birds.keys().sorted().map(bird => "{bird}").join(", ")}."
-    :say(words) => {
-      colony.tell_others(name, "{name} says: {words}")
-      "You say: {words}"
-    }
+    // talk.stet acts on these two, since they depend on the connection.
+    :say(words) => "You say: {words}"
     :quit => "You fly off."
   }
 }

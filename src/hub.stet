@@ -1,7 +1,10 @@
-// The state that all connections share: the colony, and the news that each bird has yet to be sent.
-// A change runs on a draft, so if it panics, the state stays as it was and the others carry on.
+// The state that all connections share: the colony, the news that each bird has yet to be sent,
+// and each address's allowance of chatter. A change runs on a draft, so if it panics, the state
+// stays as it was and the others carry on.
+import addr { Addr }
 import shared_state { Queue, SharedState, Table, Tx, Visitor }
 import tasks
+import ./chatter { Allowances }
 import ./colony { Colony, Name, News }
 
 // A bird that reads too slowly misses news, so that it can't use up the server's memory.
@@ -17,10 +20,15 @@ type Outbox { lines: Queue<Text> = Queue(), size: Int = 0, is_full: Bool = false
 fn Outbox.visit_tables(edit self, edit visitor: Visitor) { @lines.visit(edit visitor) }
 
 // The colony is Frozen so that emptying an outbox doesn't copy it.
-pub type Hub { colony: Frozen<Colony>, outboxes: Table<Name, Outbox> = Table() }
+pub type Hub {
+  colony: Frozen<Colony>,
+  outboxes: Table<Name, Outbox> = Table(),
+  allowances: Allowances = Allowances(),
+}
 
 fn Hub.visit_tables(edit self, edit visitor: Visitor) {
   @outboxes.visit_with_rows(edit visitor, Outbox.visit_tables)
+  @allowances.visit_tables(edit visitor)
 }
 
 pub fn new() -> SharedState<Hub> {
@@ -48,6 +56,19 @@ pub fn change<R: Owned>(act: pure fn(edit Colony) -> R uses nothing) -> R {
 
     for news in all_news { hub.deliver(edit tx, news) }
     outcome
+  })
+}
+
+// Tells every other bird a piece of chatter. Returns false, and tells nobody, if the address has
+// none left. This goes by the clock, since the colony's time stands still while a wind is overdue.
+pub fn chatter(name: Name, address: Addr, line: Str) -> Bool {
+  shared_state.change(Shared, (hub, tx) => {
+    if not hub.allowances.spend(address, Clock.monotonic()) { return false }
+    for other in hub.colony.birds.keys() {
+      if other != name { hub.deliver(edit tx, News { to: other, line }) }
+    }
+
+    true
   })
 }
 

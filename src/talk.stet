@@ -1,4 +1,5 @@
 // Handles one connection: it asks for a name, and then answers each line and passes on the news.
+import addr { Addr }
 import net
 import rate_limit { Bucket, BucketLimit }
 import tasks
@@ -24,10 +25,11 @@ pub const options: listener.Options = listener.Options {
 }
 
 // However the connection ends, even in a panic, its Member is dropped and the bird leaves.
-unique type Member { name: Name } cleanup leave(name)
+unique type Member { name: Name, address: Addr } cleanup leave(name, address)
 
-fn leave(name: Name) {
+fn leave(name: Name, address: Addr) {
   hub.change(colony => colony.leave(name))
+  _ = hub.chatter(name, address, "{name} flies off.")
   _ = hub.take_news(name)
 }
 
@@ -35,6 +37,7 @@ pub fn handle_connection(edit connection: listener.Connection) {
   connection.send("The Weaverbird Colony. What's your name?\n")
   var turns = Bucket.full(pace, Clock.monotonic())
   member = tasks.limit_waits(max_time_to_join, () => join(edit connection, edit turns))
+  _ = hub.chatter(member.name, member.address, "{member.name} lands in the tree.")
   advice = hub.change(colony => help.first_steps(colony))
   connection.send("Welcome to the thorn tree, {member.name}.\n{advice}\n")
   connection.idle_timeout = max_idle_time
@@ -57,6 +60,12 @@ pub fn handle_connection(edit connection: listener.Connection) {
       continue
     }
 
+    if command is :say(words)
+        and not hub.chatter(member.name, member.address, "{member.name} says: {words}") {
+      connection.send("You're out of breath. Wait a moment, and say it again.\n")
+      continue
+    }
+
     reply = hub.change(colony => commands.run(edit colony, member.name, command))
     connection.send("{reply}\n")
     if command is :quit { return }
@@ -64,6 +73,7 @@ pub fn handle_connection(edit connection: listener.Connection) {
 }
 
 fn join(edit connection: listener.Connection, edit turns: Bucket) -> Member {
+  address = connection.address() else fail listener.EndReason.closed
   loop {
     wait_for_turn(edit connection, edit turns)
     connection.mark_idle()
@@ -72,7 +82,7 @@ fn join(edit connection: listener.Connection, edit turns: Bucket) -> Member {
       continue
     }
 
-    if hub.change(colony => colony.join(name)) { return Member { name } }
+    if hub.change(colony => colony.join(name)) { return Member { name, address } }
     connection.send("{name} is here already. What's your name?\n")
   }
 }
