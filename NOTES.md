@@ -1,9 +1,6 @@
 # Notes
 
 ## Open questions
-- **Should the tree outlive the server?** SPEC.md doesn't ask for saving, so the tree is kept in memory, and a restart clears it.
-- **Who may pull a neighbor's strand?** SPEC.md doesn't say, and has no passwords, so anyone can take a name that isn't in use. So a bird's grass is its own while it's in the tree, and anybody's while it's away, from the moment that its connection drops. The alternative is a password, or a grace period.
-- **How many crossings or wraps are "enough"?** One wrap, or two changes between over and under. The wind asks for more.
 - **Is one IPv6 address one client?** Each exact address has its own allowance of chatter, so that none uses up another's. But one IPv6 client often has a whole range of addresses, and so can get round the limit. The alternative is one allowance for each /64 or /48, which neighbors may then share.
 - **Should news of play be limited too?** Only chatter is. A client that keeps reconnecting can still flood a neighbor with news, by weaving through their strands and pulling out again, or everyone, by moving a lodger in and out.
 
@@ -21,6 +18,10 @@
 11. What's remembered about addresses doesn't grow for as long as the server runs.
 
 ## Other rules
+- Decided by the owner: a grip of 2 is enough, which is one wrap or two changes between over and under.
+- Decided by the owner, for now: the tree isn't saved, so a restart clears it.
+- Decided by the owner, for now: names have no passwords, so anyone can take one that isn't in use.
+- Decided by the owner, for now: anyone may pull an absent bird's grass from the moment that its connection drops, with no grace period.
 - A line of steps stops at the first one that's refused, and keeps those before it. A line with a word that isn't understood does nothing.
 - A bare `over` or `under` takes the crossing that the bird was just asked about, or else the one straight ahead.
 - A loose tail starts on an empty square. A tip may end on a crossing.
