@@ -31,6 +31,15 @@ pub type Allowances {
     }
   }
 
+  // An allowance is only short by what its own address has made.
+  claim every address: Addr {
+    refill_time(@refills, address, @now) == 0s or any since: MonotonicTime {
+      since <= @now
+        and 1_000_000 * @pieces_since(address, since)
+          >= (@now - since).micros() + refill_time(@refills, address, @now).micros()
+    }
+  }
+
 spec fn Allowances.pieces_since(self, address: Addr, since: MonotonicTime) -> Int {
   @history.count(piece => piece.address == address and piece.at >= since)
 }
@@ -49,7 +58,12 @@ pub fn Allowances.spend(edit self, address: Addr, now: MonotonicTime) -> Bool {
     if since <= now { @pieces_since(address, since) <= 30 + (now - since) / 1s }
   }
 
-  // It's refused only if less than a piece is left, and that costs nothing.
+  // It's refused only if one more piece would break that bound.
+  claim result or any since: MonotonicTime {
+    since <= now and @pieces_since(address, since) >= 30 + (now - since) / 1s
+  }
+
+  // A piece adds a second to the refill, and a refusal costs nothing.
   spec before = refill_time(old @refills, address, now)
   claim result == (before <= 29s)
   claim refill_time(@refills, address, now) == if result { before + 1s } else { before }
