@@ -1,8 +1,7 @@
 # Notes
 
 ## Open questions
-- **Is one IPv6 address one client?** Each exact address has its own allowance of chatter, so that none uses up another's. But one IPv6 client often has a whole range of addresses, and so can get round the limit. The alternative is one allowance for each /64 or /48, which neighbors may then share.
-- **Should news of play be limited too?** Only chatter is. A client that keeps reconnecting can still flood a neighbor with news, by weaving through their strands and pulling out again, or everyone, by moving a lodger in and out.
+- **Should grass age during the extra calm after a restart?** A wind that was under 3 minutes away is put back to 3 minutes, and the tree's time runs while it's awaited. So grass that would have been green for that wind may be dry when it comes, and snap. `wind` and the warning show that as usual.
 
 ## Rules that must always hold
 1. Every crossing has exactly one strand on top, and it's the one that the weaver chose.
@@ -16,10 +15,18 @@
 9. In any stretch of T seconds, one address makes at most 30 + T pieces of chatter, however it connects.
 10. Chatter never uses up another address's allowance, and running out never stops a bird from playing.
 11. What's remembered about addresses doesn't grow for as long as the server runs.
+12. With `--data`, any strand, pull, wind or moving in that any player has been told of or shown is never undone by a stop, a kill or a power cut.
+13. A restart brings back one tree just as it stood, with the same strand on top at every crossing, and nothing in midair. A pull or a wind is never kept without all that fell, and each lodger who left.
+14. Time spent stopped never dries my grass or takes my nest. A crash sets the tree's time back by 30 seconds at most, and never to before the latest change that was kept.
+15. With `--data`, no strand's number is ever used again.
+16. A kept tree that's damaged, breaks the game's rules or is in use is never served or replaced.
+17. The data folder doesn't grow for as long as the server runs, and without `--data` nothing is written.
 
 ## Other rules
 - Decided by the owner: a grip of 2 is enough, which is one wrap or two changes between over and under.
-- Decided by the owner, for now: the tree isn't saved, so a restart clears it.
+- Decided by the owner: the tree is kept across restarts, if the server is given `--data`.
+- Decided by the owner: each exact address has its own chatter allowance, in IPv6 too.
+- Decided by the owner: news of play isn't limited.
 - Decided by the owner, for now: names have no passwords, so anyone can take one that isn't in use.
 - Decided by the owner, for now: anyone may pull an absent bird's grass from the moment that its connection drops, with no grace period.
 - A line of steps stops at the first one that's refused, and keeps those before it. A line with a word that isn't understood does nothing.
@@ -38,3 +45,7 @@
 - The tree holds 200 connections. One is closed after 30 minutes without a whole line, or if it has no name a minute after it arrives.
 - After a burst of 100 lines, a connection's lines are taken at 10 a second, whatever they hold. A bird that's 64 KB behind with its news misses some, and is told so.
 - Chatter costs a piece even if no other bird is there to hear it. A `say` that's refused costs none, but is paced like any line.
+- A returning bird with no strands left is greeted as a stranger, even if it may still weave in some lodger's room.
+- While the disk is slow or stalled, replies and news wait for it. The server only gives up when a write fails.
+- A data folder with no file named `tree` starts a bare tree, whatever else it holds.
+- A server waits a second for another to let go of the folder, since one that was just killed may still hold it.
