@@ -1,5 +1,7 @@
 // What a player is told about how to play.
-import ./colony { Colony }
+import ./colony { Colony, Name }
+import ./rings
+import ./strand { numbers, path_of }
 import ./tree { Square }
 
 // Twigs with space for a first ring below them.
@@ -10,8 +12,21 @@ const sites = [
   Square { row: 11, column: 20 },
 ]
 
+// What follows the welcome line. A bird with strands in the tree starts at its latest one.
+pub fn greet(edit colony: Colony, name: Name) -> Text {
+  mine = colony.weave.strands.filter(strand => strand.weaver == name)
+  latest = mine.max_by(strand => strand.id) else return first_steps(colony)
+  colony.fly(name, path_of(latest.tail, latest.stitches, latest.tip)[0])
+
+  guests = colony.lodgers.filter(lodger => lodger.builders.has(name)).map(lodger => {
+    "The {lodger.visitor.title} at {rings.middle(lodger.room)} is still at home."
+  })
+
+  (["Still up: your {numbers(mine)}."] + guests).join("\n")
+}
+
 // Suggests a first nest, in a place where nobody has woven yet.
-pub fn first_steps(colony: Colony) -> Text {
+fn first_steps(colony: Colony) -> Text {
   site = sites.first_where(site => is_clear_below(colony, site))
     else return "The tree is busy. See it with `tree`, and type `help` for the rest."
   beside = Square { ..site, column: site.column - 1 }

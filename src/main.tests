@@ -215,6 +215,16 @@ test "a client that keeps reconnecting can't drown out the game" {
   })
 }
 
+test "a bird that comes back is told what's still up, and starts there" {
+  with_server(() => {
+    join(["ann"])
+    _ = send("ann", "fetch start b24 s 5 done\nquit")
+    expect send("again", "ann")
+      .ends_with("Welcome to the thorn tree, ann.\nStill up: your strand 1.\n")
+    expect send("again", "look") == send("again", "look b24")
+  })
+}
+
 // ## Weaving
 
 test "a ring stays up, and a neighbor sees it" {

@@ -38,8 +38,8 @@ pub fn handle_connection(edit connection: listener.Connection) {
   var turns = Bucket.full(pace, Clock.monotonic())
   member = tasks.limit_waits(max_time_to_join, () => join(edit connection, edit turns))
   _ = hub.chatter(member.name, member.address, "{member.name} lands in the tree.")
-  advice = hub.change(colony => help.first_steps(colony))
-  connection.send("Welcome to the thorn tree, {member.name}.\n{advice}\n")
+  greeting = hub.change(colony => help.greet(edit colony, member.name))
+  connection.send("Welcome to the thorn tree, {member.name}.\n{greeting}\n")
   connection.idle_timeout = max_idle_time
 
   loop {
