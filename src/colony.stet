@@ -66,7 +66,7 @@ pub type Colony {
   pub readonly weave: Weave = Weave(),
   pub readonly lodgers: List<Lodger> = [],
   pub readonly forecast: Forecast? = none,
-  last_id: StrandId = 0,
+  pub readonly last_id: StrandId = 0,
   news: List<News> = [],
 }
   // **Every lodger lives in a closed ring,** and has it to itself.
@@ -146,6 +146,30 @@ pub type Colony {
   }
 
 pub fn Colony.new(now: MonotonicTime) -> Colony { Colony { now } }
+
+// The colony with just these things in it, and every bird away. Returns none if it would break one
+// of the claims on Colony or Weave.
+pub fn Colony.rebuild(
+  now: MonotonicTime,
+  strands: [Strand],
+  lodgers: [Lodger],
+  last_id: StrandId,
+  forecast: Forecast?,
+) -> Colony? {
+  var weave = Weave()
+  for strand in strands {
+    if strand.id > last_id or weave.has(strand.id) { return none }
+    if not strand.lies_whole() or not weave.add(strand) { return none }
+  }
+
+  for at, lodger in lodgers {
+    is_taken = lodgers[..at].any(other => other.room.any(square => lodger.room.has(square)))
+    if is_taken or not is_closed(lodger.room, weave) { return none }
+  }
+
+  if forecast is some(next) and next.due < now { return none }
+  Colony { now, weave, lodgers, forecast, last_id }
+}
 
 // The hub calls this before each change. Time waits for a wind whose timer is late.
 pub fn Colony.set_time(edit self, now: MonotonicTime) {

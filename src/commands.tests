@@ -4,6 +4,7 @@ import ./blade { Grass }
 import ./cloth { ids, model_standing }
 import ./nests
 import ./protocol { Step }
+import ./snapshot { Snapshot }
 import ./strand { Side, Stitch, path_of }
 import ./tree { Direction, Square }
 import ./wind { Wind }
@@ -65,6 +66,7 @@ fn make_checked_move(edit colony: Colony, name: Name, move: Move) {
   before = copy colony.weave.strands
   make_move(edit colony, name, move)
   check_rules(colony)
+  if colony.weave.strands != before or move is :sing(_) | :dry_out { check_restart(colony) }
   if move is not :pull(_) | :blow(_) {
     expect colony.weave.strands.first_items(before.size) == before
   }
@@ -102,6 +104,12 @@ fn check_rules(colony: Colony) {
   for lodger in colony.lodgers {
     expect rooms.has(lodger.room) and colony.lodgers.count(other => other.room == lodger.room) == 1
   }
+}
+
+// Whatever a game leaves can be restored, and is kept the same way again.
+fn check_restart(colony: Colony) {
+  kept = Snapshot.of(colony)
+  expect kept.restore(colony.now + 24h) is some(back) and Snapshot.of(back) == kept
 }
 
 fn every_step(path: [Square]) -> List<Direction> {

@@ -3,10 +3,8 @@ import tasks
 import ./colony { Colony }
 import ./hub
 import ./visitors { Visitor }
-import ./wind { Wind }
+import ./wind { Wind, longest_calm, shortest_calm }
 
-const shortest_calm = 3m
-const longest_calm = 5m
 const warning_time = 30s
 const time_between_visits = 2m
 

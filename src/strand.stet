@@ -80,6 +80,26 @@ pub spec fn Strand.is_whole(self) -> Bool {
   @stitches.size > 0 and is_unbroken(@tail, @stitches, @tip) and keeps_to_fresh_air(@stitches)
 }
 
+// For a strand that wasn't threaded by a blade.
+pub fn Strand.lies_whole(self) -> Bool {
+  first = @stitches.first() else return false
+  if @tail is some(twig) and not first.leads_to(twig) { return false }
+  if @tip is some(twig) and not @stitches[@stitches.size - 1].leads_to(twig) { return false }
+  for at, stitch in @stitches {
+    if stitch.square.is_twig() { return false }
+    if @stitches[..at].any(earlier => earlier.square == stitch.square) { return false }
+    previous = @stitches.get(at - 1) else continue
+    if not previous.leads_to(stitch.square) or not stitch.leads_to(previous.square) { return false }
+  }
+
+  true
+}
+
+fn Stitch.leads_to(self, square: Square) -> Bool {
+  way = @square.direction_to(square) else return false
+  @course is :bent or (@course is :across) == (way is :left | :right)
+}
+
 pub spec fn has_distinct_ids(strands: [Strand]) -> Bool {
   every one in strands {
     every other in strands { one.id != other.id or one == other }

@@ -4,6 +4,10 @@ import ./weave {
   Weave, are_among, grip_grows, grip_on, group_is_hung, hang, hangs_in_order, is_crossing_in,
 }
 
+// The time from one wind to the next.
+pub const shortest_calm = 3m
+pub const longest_calm = 5m
+
 // A strand needs `force` of grip. If it's dry, it may run no more than `dry_span` squares without
 // a crossing.
 pub table Wind | force: Int | dry_span: Int {
