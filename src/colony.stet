@@ -1,5 +1,6 @@
 // The game's state. Nothing here waits or reads a clock. What other birds should hear is left in
 // `news`, for the hub to deliver.
+import bytes { Bytes }
 import ./blade { Blade, Grass, Snag, Surroundings }
 import ./picture { View }
 import ./rings { Ring, is_closed, is_walled_in }
@@ -42,6 +43,8 @@ spec fn Bird.holds(self, square: Square) -> Bool {
 
 // A visitor who has moved in. `builders` wove the strands that lined its room at the time.
 pub data Lodger { visitor: Visitor, room: List<Square>, builders: List<Text> }
+
+pub Lodger is Bytes
 
 pub Lodger is Shown {
   fn text(self) -> Text { "the {@visitor.title} at {rings.middle(@room)}" }

@@ -31,8 +31,8 @@ fn Hub.visit_tables(edit self, edit visitor: Visitor) {
   @allowances.visit_tables(edit visitor)
 }
 
-pub fn new() -> SharedState<Hub> {
-  shared_state.new(Hub { colony: Frozen.of(Colony(Clock.monotonic())) }, Hub.visit_tables)
+pub fn new(colony: Colony) -> SharedState<Hub> {
+  shared_state.new(Hub { colony: Frozen.of(colony) }, Hub.visit_tables)
 }
 
 fn Hub.deliver(edit self, edit tx: Tx, news: News) {

@@ -225,6 +225,18 @@ test "a bird that comes back is told what's still up, and starts there" {
   })
 }
 
+test "without --data, a restart clears the tree and nothing is written" {
+  with_server(() => {
+    join(["ann"])
+    _ = send("ann", "fetch start b24 s 5 done")
+    wait(1m)
+    scenarios.start([])
+    expect send("again", "ann").contains("Here's a first nest")
+    expect send("again", "look b24\nstrands").ends_with("There's no grass near you.\n")
+    expect scenarios.count_writes_containing("ann") == 0
+  })
+}
+
 // ## Weaving
 
 test "a ring stays up, and a neighbor sees it" {

@@ -15,15 +15,24 @@ const winds: List<Wind> = [:breeze, :breeze, :breeze, :gust, :gust, :gale]
 pub fn run() { _ = tasks.all(send_winds, send_visitors) }
 
 fn send_winds() {
+  // A tree that was kept may have its next wind already.
+  var calm =
+    hub.change(colony => colony.forecast.map(next => next.due - colony.now)) else forecast_wind()
   loop {
-    wind = winds[Random.below(winds.size)]
-    calm = shortest_calm + Duration.from_ms(Random.below((longest_calm - shortest_calm).ms()))
-    happen(colony => colony.expect_wind(wind, calm))
     if tasks.sleep(calm - warning_time) is not :woke { return }
     happen(colony => colony.warn_of_wind())
     if tasks.sleep(warning_time) is not :woke { return }
     happen(colony => colony.blow())
+    calm = forecast_wind()
   }
+}
+
+// Returns how long it is until that wind.
+fn forecast_wind() -> Duration {
+  wind = winds[Random.below(winds.size)]
+  calm = shortest_calm + Duration.from_ms(Random.below((longest_calm - shortest_calm).ms()))
+  happen(colony => colony.expect_wind(wind, calm))
+  calm
 }
 
 fn send_visitors() {

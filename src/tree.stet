@@ -1,4 +1,5 @@
 // The thorn tree: a fixed grid of squares, each of them twig or open air.
+import bytes { Bytes }
 
 pub const columns = 36
 pub const rows = 20
@@ -30,6 +31,8 @@ pub type Row = Int where 0 <= it < rows
 pub type Column = Int where 0 <= it < columns
 
 pub data Square { row: Row, column: Column }
+
+pub Square is Bytes
 
 // Players name a square by its row's letter and its column's number, as in "c12".
 pub Square is Shown {
