@@ -174,6 +174,14 @@ pub fn Colony.rebuild(
   Colony { now, weave, lodgers, forecast, last_id }
 }
 
+// Whether they agree on all that outlasts a restart, apart from the time.
+pub fn Colony.has_same_tree(self, other: Colony) -> Bool {
+  @last_id == other.last_id
+    and @forecast == other.forecast
+    and @lodgers == other.lodgers
+    and @weave.strands == other.weave.strands
+}
+
 // The hub calls this before each change. Time waits for a wind whose timer is late.
 pub fn Colony.set_time(edit self, now: MonotonicTime) {
   @now = if @forecast is some(next) { min(now, next.due) } else { now }

@@ -1,7 +1,8 @@
 // These tests stop, kill and start the real main, on a simulated disk.
+import tasks
 import server/scenarios {
-  checkpoint, close, day, move_clock, read_file_bytes, run_command, send_sigterm, start, wait,
-  write_bytes, write_file,
+  checkpoint, close, day, kill, move_clock, power_loss, read_file_bytes, run_command, send_sigterm,
+  set_disk_fault, start, wait, write_bytes, write_bytes_until, write_file,
 }
 import ./main
 import ./nests
@@ -36,6 +37,134 @@ fn next_wind(bird: Str) -> (Text, Duration) {
   (wind, Duration.from_seconds(count.to_int() else panic("no time")))
 }
 
+// Sends a line, and ends the server the moment that the bird reads these words.
+fn crash_on(bird: Str, line: Str, words: Str, is_power_cut: Bool) {
+  reply = write_bytes_until(bird, "{line}\n", 6m, got => got.bytes().contains(words))
+  expect reply.bytes().contains(words)
+  if is_power_cut { power_loss() } else { kill() }
+}
+
+// ## Stops and crashes
+
+test "a nest, its finch, a pull and the numbering outlast stops and crashes" {
+  is_power_cut = each(false, true)
+  with_server(() => {
+    _ = join("ann")
+    for line in ["fetch start b4 s 6 e 6 n 5 wrap", nests.left_wall, nests.right_wall] {
+      _ = send("ann", line)
+    }
+
+    _ = send("ann", "fetch start k5 n 2 n o n e s u s e n o n e s u s done")
+    without_finch = send("ann", "look d7")
+    crash_on("ann", "sing finch", "settles in", is_power_cut)
+    start([])
+    expect rejoin("ann")
+      == "Still up: your strands 1, 2, 3, 4.\nThe red-headed finch at d7 is still at home.\n"
+    expect send("ann", "look") == send("ann", "look k5")
+    picture = send("ann", "look d7")
+    expect picture.contains("F") and picture.replace("F", ".") == without_finch
+    expect send("ann", "strands").lines().map(line => line.split_text(", ").get(2))
+      == ["grip 14", "grip 5", "grip 5", "grip 5"]
+    expect send("ann", "fetch start c7").contains("Tip at c7")
+    _ = send("ann", "drop")
+    expect join("bob").contains("fetch start b24\n")
+    expect send("bob", "fetch start c7").contains("Someone lives at c7, and pecks at you.")
+
+    // A stop takes blades and previews.
+    _ = send("bob", "drop")
+    for twig in ["b24", "b25", "b26"] { _ = send("bob", "fetch start {twig} s 5 done") }
+    expect send("bob", "fetch start d23 e o u o done").contains("Strand 8 holds")
+    expect send("bob", "tug 6").ends_with("would bring down bob's strand 8.\n")
+    bare = send("bob", "look c30")
+    _ = send("bob", "fetch start b30 s 3")
+    start([])
+    expect rejoin("bob") == "Still up: your strands 5, 6, 7, 8.\n"
+    expect send("bob", "look c30") == bare
+    expect send("bob", "drop").starts_with("Your beak is empty")
+    expect send("bob", "pull 6").ends_with("To go ahead, `pull 6` again.\n")
+
+    crash_on("bob", "pull 6", "You pull out strand 6, and down goes bob's strand 8.", is_power_cut)
+    start([])
+    expect rejoin("bob") == "Still up: your strands 5, 7.\n"
+    expect send("bob", "fetch start b30 s 3 done").contains("Strand 9 holds")
+  })
+}
+
+test "a wind that I heard of isn't undone, and the lost strand's number isn't used again" {
+  with_server(() => {
+    _ = join("ann")
+    _ = send("ann", "fetch start b24 s 5 done")
+    crash_on("ann", "", "sweeps through the thorns", is_power_cut: each(false, true))
+    start([])
+    expect rejoin("ann").starts_with("Here's a first nest")
+    expect send("ann", "look b24\nstrands").ends_with("There's no grass near you.\n")
+    expect send("ann", nests.ring).contains("Strand 2 holds")
+  })
+}
+
+test "a neighbor who is shown a strand, or told of it, never sees it undone" {
+  with_server(() => {
+    _ = join("ann") + join("bob")
+    _ = send("bob", nests.ring)
+    set_disk_fault(:slow(1s))
+    _ = write_bytes("ann", "{nests.left_wall}\n", 1ms)
+    (line, words) = each(("strands", "Strand 2: ann's"), ("", "ann weaves strand 2"))
+    crash_on("bob", line, words, is_power_cut: true)
+    set_disk_fault(:ok)
+    start([])
+    expect rejoin("ann") == "Still up: your strand 2.\n"
+  })
+}
+
+test "a change that can't be kept stops the server, and nobody hears of it" {
+  with_server(() => {
+    _ = join("ann") + join("bob")
+    _ = send("bob", nests.ring)
+    _ = receive("ann")
+    since = checkpoint()
+    set_disk_fault(each(:full, :error, :error_after(1)))
+    replies = tasks.all(() => send("ann", nests.left_wall), () => send("bob", ""))
+    expect replies == ("", "")
+    expect since.exit_codes() == [1] and since.was_logged("can't keep the tree")
+
+    set_disk_fault(:ok)
+    start([])
+    expect rejoin("bob") == "Still up: your strand 1.\n"
+  })
+}
+
+test "whatever fails while several birds play, what they were told stands, and a pull is whole" {
+  set_time_limit(120s)
+  with_server(() => {
+    _ = join("ann") + join("bob") + join("cy")
+    for line in [nests.ring, nests.left_wall, "sing finch", "tug 1"] { _ = send("ann", line) }
+    for line in [
+      "fetch start b24 s 5 e 6 n 4 wrap",
+      "fetch start b23 s e o e s w u w s e o e s w u w done",
+    ] {
+      _ = send("bob", line)
+    }
+
+    heard = simulate(
+      () => tasks.map(
+        [("ann", "pull 1"), ("bob", "sing finch"), ("cy", "fetch start k5 n 2 done")],
+        ((bird, line)) => send(bird, line),
+      )
+    ).join("")
+
+    power_loss()
+    start([])
+    (ann, bob, cy) = (rejoin("ann"), rejoin("bob"), rejoin("cy"))
+    is_pulled = ann == "Still up: your strand 2.\n"
+    expect is_pulled
+      or ann == "Still up: your strands 1, 2.\nThe red-headed finch at d7 is still at home.\n"
+    expect bob.starts_with("Still up: your strands 3, 4.\n")
+    if heard.contains("You pull out") or heard.contains("flies away") { expect is_pulled }
+    if heard.contains("d27") { expect bob.contains("at d27") }
+    if heard.contains("Strand 5 holds") { expect cy == "Still up: your strand 5.\n" }
+  })
+}
+
 // ## Time
 
 test "a day spent stopped doesn't dry my grass, whatever the clock does" {
@@ -47,7 +176,7 @@ test "a day spent stopped doesn't dry my grass, whatever the clock does" {
       send_sigterm()
     } else {
       wait(100s)
-      scenarios.kill()
+      kill()
     }
 
     wait(day)
@@ -89,19 +218,20 @@ fn await_calm(bird: Str, at_least: Duration) -> (Text, Duration) {
   }
 }
 
-test "a wind that was far off is still as far" {
+test "a wind that was far off is still as far, or up to 30 seconds more after a crash" {
   with_server(() => {
     _ = join("ann")
-    (wind, _) = await_calm("ann", 250s)
+    (wind, calm) = await_calm("ann", 250s)
     wait(each(4s, 39s, 45s))
     (_, left) = next_wind("ann")
-    send_sigterm()
+    is_crash = each(true, false)
+    if is_crash { power_loss() } else { send_sigterm() }
     wait(1h)
     start([])
     _ = rejoin("ann")
     (after, now_left) = next_wind("ann")
     expect after == wind
-    expect left - 1s <= now_left <= left
+    expect left - 1s <= now_left <= if is_crash { min(left + 30s, calm) } else { left }
   })
 }
 
@@ -161,7 +291,19 @@ test "an ordinary file can't be the folder" {
 test "a folder that can't be written is refused" {
   with_server(() => {
     send_sigterm()
-    scenarios.set_disk_fault(each(:full, :error))
+    set_disk_fault(each(:full, :error))
     expect_refusal(second_server, "can't keep the tree")
+  })
+}
+
+test "whatever fails as a server starts or stops, the next one has the tree" {
+  set_time_limit(120s)
+  with_server(() => {
+    _ = join("ann")
+    _ = send("ann", nests.ring)
+    simulate(() => start([]))
+    power_loss()
+    start([])
+    expect rejoin("ann") == "Still up: your strand 1.\n"
   })
 }

@@ -34,40 +34,40 @@ fn leave(name: Name, address: Addr) {
 }
 
 pub fn handle_connection(edit connection: listener.Connection) {
-  connection.send("The Weaverbird Colony. What's your name?\n")
+  tell(edit connection, "The Weaverbird Colony. What's your name?\n")
   var turns = Bucket.full(pace, Clock.monotonic())
   member = tasks.limit_waits(max_time_to_join, () => join(edit connection, edit turns))
   _ = hub.chatter(member.name, member.address, "{member.name} lands in the tree.")
   greeting = hub.change(colony => help.greet(edit colony, member.name))
-  connection.send("Welcome to the thorn tree, {member.name}.\n{greeting}\n")
+  tell(edit connection, "Welcome to the thorn tree, {member.name}.\n{greeting}\n")
   connection.idle_timeout = max_idle_time
 
   loop {
     wait_for_turn(edit connection, edit turns)
     line = tasks.limit_waits(max_idle_time, () => next_line(edit connection, member.name)) else {
-      connection.send("That line is too long.\n")
+      tell(edit connection, "That line is too long.\n")
       continue
     }
 
     text = protocol.printable(line) else {
-      connection.send("Send plain text, with no control characters.\n")
+      tell(edit connection, "Send plain text, with no control characters.\n")
       continue
     }
 
     if text.is_empty() { continue }
     command = protocol.parse(text) catch e {
-      connection.send("{e.reason}\n")
+      tell(edit connection, "{e.reason}\n")
       continue
     }
 
     if command is :say(words)
         and not hub.chatter(member.name, member.address, "{member.name} says: {words}") {
-      connection.send("You're out of breath. Wait a moment, and say it again.\n")
+      tell(edit connection, "You're out of breath. Wait a moment, and say it again.\n")
       continue
     }
 
     reply = hub.change(colony => commands.run(edit colony, member.name, command))
-    connection.send("{reply}\n")
+    tell(edit connection, "{reply}\n")
     if command is :quit { return }
   }
 }
@@ -78,19 +78,19 @@ fn join(edit connection: listener.Connection, edit turns: Bucket) -> Member {
     wait_for_turn(edit connection, edit turns)
     connection.mark_idle()
     name = Name.of(connection.read_line(max_line_size).utf8_lossy().trim().lower_ascii()) else {
-      connection.send("A name is 1 to {max_name_size} letters. What's your name?\n")
+      tell(edit connection, "A name is 1 to {max_name_size} letters. What's your name?\n")
       continue
     }
 
     if hub.change(colony => colony.join(name)) { return Member { name, address } }
-    connection.send("{name} is here already. What's your name?\n")
+    tell(edit connection, "{name} is here already. What's your name?\n")
   }
 }
 
 // Sends the bird its news until a line arrives. Returns none for one that's too long.
 fn next_line(edit connection: listener.Connection, name: Name) -> List<u8>? {
   loop {
-    connection.send(hub.take_news(name))
+    tell(edit connection, hub.take_news(name))
     connection.mark_idle()
     line = connection.read_line_or(
       max_line_size,
@@ -103,6 +103,14 @@ fn next_line(edit connection: listener.Connection, name: Name) -> List<u8>? {
 
     if line is not none { return line }
   }
+}
+
+// All that a player is sent comes through here, so that nobody learns of what a crash could undo.
+fn tell(edit connection: listener.Connection, text: Str) {
+  if text.is_empty() { return }
+  if not hub.is_kept() { connection.flush() }
+  if not hub.wait_until_kept() { fail listener.EndReason.aborted }
+  connection.send(text)
 }
 
 // This comes before a line is read, so that even one that's refused takes a turn.

@@ -1,0 +1,38 @@
+import ./nests
+
+fn is_kept_after(act: pure fn(edit Colony) uses nothing) -> Bool {
+  set_kept(snapshot().1)
+  change(act)
+  is_kept()
+}
+
+test "only a change to what's kept has to wait for the disk"
+    with Shared = new(Colony(Clock.monotonic()), is_kept: true) {
+  expect is_kept_after(colony => _ = colony.join("ann"))
+  for (line, is_passing) in [
+    (nests.ring, false),
+    ("fetch start b3 s", true),
+    ("drop", true),
+    ("sing finch", true),
+    (nests.left_wall, false),
+    ("sing finch", false),
+    ("pull 2", true),
+    ("pull 2", false),
+  ] {
+    expect is_kept_after(colony => _ = nests.play(edit colony, "ann", line)) == is_passing
+  }
+
+  expect not is_kept_after(colony => colony.expect_wind(:breeze, 0s))
+  expect not is_kept_after(colony => colony.blow())
+}
+
+test "nobody is shown a time that's more than 30 seconds past what's kept"
+    with Shared = new(Colony(Clock.monotonic()), is_kept: true) {
+  _ = tasks.sleep(29s)
+  change(_ => {})
+  expect is_kept()
+
+  _ = tasks.sleep(2s)
+  change(_ => {})
+  expect not is_kept()
+}
