@@ -1,14 +1,19 @@
 #!/usr/bin/env python3
 """Plays against the built server, over real sockets, with a crowded tree and as many birds
-as it allows."""
+as it allows, and kills it as it keeps that tree."""
+import contextlib
 import ipaddress
 import itertools
 import os
+import random
+import re
 import socket
 import string
 import subprocess
+import tempfile
 import threading
 import time
+from concurrent.futures import ThreadPoolExecutor
 
 PORT = int(os.environ["PORT"])
 MAX_BIRDS = 200
@@ -22,7 +27,8 @@ class Bird:
         source = (address or next(ADDRESSES), 0)
         self.socket = socket.create_connection(("127.0.0.1", PORT), 60, source)
         self.lines = self.socket.makefile("r", encoding="utf-8")
-        assert "Welcome" in self.ask(name)
+        self.greeting = self.ask(name)
+        assert "Welcome" in self.greeting
 
     def ask(self, line):
         """Sends a line, and returns its reply without any news."""
@@ -35,7 +41,7 @@ class Bird:
                 return reply
             if not got.startswith("* "):
                 reply += got
-        raise AssertionError(f"the server hung up after {line!r}")
+        raise ConnectionError(f"the server hung up after {line!r}")
 
     def quit(self, first=""):
         """Sends some lines and leaves. Returns all that it was sent."""
@@ -169,13 +175,117 @@ def many_addresses():
     assert after < 3 * before, f"remembered addresses slowed a reply {after / before:.1f} times"
 
 
-for game in [play, keep_previews, pile_up, squawk, many_addresses]:
-    command = [os.environ["PROGRAM"], "--listen", f"127.0.0.1:{PORT}"]
-    server = subprocess.Popen(command, stdout=subprocess.PIPE)
+def command(*options, port=PORT):
+    return [os.environ["PROGRAM"], "--listen", f"127.0.0.1:{port}", *options]
+
+
+@contextlib.contextmanager
+def running(*options):
+    server = subprocess.Popen(command(*options), stdout=subprocess.PIPE)
     try:
         assert server.stdout.readline().startswith(b"listening on")
-        game()
-        server.terminate()
-        assert server.wait(20) == 0
+        yield server
     finally:
         server.kill()
+        server.wait()
+
+
+def stop(server):
+    server.terminate()
+    assert server.wait(20) == 0
+
+
+class Weaver:
+    """Weaves and pulls one short strand after another, and remembers what it was told."""
+
+    def __init__(self, name, twig):
+        self.name, self.twig = name, twig
+        self.strand, self.is_waiting, self.numbers, self.waits = None, False, [], []
+
+    def come_back(self):
+        self.bird = Bird(self.name)
+        found = re.search(r"Still up: your strand (\d+)\.", self.bird.greeting)
+        strand = found and int(found[1])
+        if strand != self.strand:
+            # Only the change that it hadn't yet heard of can make a difference.
+            assert self.is_waiting and None in (strand, self.strand), (strand, self.strand)
+            self.numbers += [strand] if strand else []
+        self.strand, self.is_waiting = strand, False
+
+    def work(self, turns):
+        with contextlib.suppress(ConnectionError):
+            for _ in range(turns):
+                self.is_waiting, began = True, time.monotonic()
+                if self.strand:
+                    assert "You pull out" in self.bird.ask(f"pull {self.strand}")
+                    self.strand = None
+                else:
+                    reply = self.bird.ask(f"fetch start {self.twig} n done")
+                    self.strand = int(re.search(r"Strand (\d+) holds", reply)[1])
+                    self.numbers.append(self.strand)
+                self.is_waiting = False
+                self.waits.append(time.monotonic() - began)
+
+
+def keep_overnight(folder):
+    """Fills the tree, and kills the server again and again while birds weave and pull."""
+    with running("--data", folder) as server:
+        birds = [Bird(name) for name in NAMES]
+        fill_tree(birds)
+        picture = birds[0].ask("tree")
+        stop(server)
+
+    twigs = [f"b{column}" for column in set(range(1, 37)) - {4, 10, 15, 18, 19, 22, 28, 33}]
+    weavers = [Weaver(name, twig) for name, twig in zip(NAMES[::-1], twigs)]
+    for is_last in [False] * 12 + [True]:
+        with running("--data", folder) as server, ThreadPoolExecutor(MAX_BIRDS) as pool:
+            others = [Bird(name) for name in NAMES[: -len(weavers)]]
+            # Row a is where the weavers work.
+            assert others[0].ask("tree").splitlines()[4:] == picture.splitlines()[4:]
+            for weaver in weavers:
+                weaver.come_back()
+            jobs = [pool.submit(weaver.work, 40) for weaver in weavers]
+            if is_last:
+                jobs += [pool.submit(bird.ask, "look") for bird in others]
+            else:
+                time.sleep(random.uniform(0, 0.2))
+                server.kill()
+            for job in jobs:
+                job.result()
+            if is_last:
+                assert not any(weaver.is_waiting for weaver in weavers)
+                assert_refused(folder, "another server")
+                assert others[0].ask("look")
+                stop(server)
+
+    numbers = [number for weaver in weavers for number in weaver.numbers]
+    assert len(numbers) == len(set(numbers))
+    size = os.path.getsize(f"{folder}/tree")
+    assert os.listdir(folder) == ["tree"] and size < 64 << 10, (os.listdir(folder), size)
+    waits = [wait for weaver in weavers for wait in weaver.waits]
+    print(f"{len(waits)} changes to {size} bytes, and the longest wait was {max(waits):.2f} s")
+
+    with open(f"{folder}/tree", "w") as file:
+        file.write("not a tree")
+    for _ in range(2):
+        assert_refused(folder, "damaged")
+    assert_refused(f"{folder}/tree", "can't keep the tree")
+
+
+def assert_refused(folder, why):
+    second = command("--data", folder, port=PORT + 1)
+    outcome = subprocess.run(second, capture_output=True, text=True, timeout=20)
+    assert outcome.returncode == 1 and not outcome.stdout and why in outcome.stderr, outcome
+
+
+for game in [play, keep_previews, pile_up, squawk, many_addresses]:
+    with running() as server:
+        game()
+        stop(server)
+assert not os.listdir(), "a server without --data wrote something"
+
+with tempfile.TemporaryDirectory(dir=".") as top:
+    with running("--data", f"{top}/busy") as server:
+        play()
+        stop(server)
+    keep_overnight(f"{top}/not/yet/made")
