@@ -36,6 +36,11 @@ pub fn open(path: Path) -> DataFolder {
 
 // Returns the tree that was kept, or a bare one in a new folder.
 pub fn DataFolder.load(self) -> Colony {
+  // **A start never replaces a tree** with any other, even one that it can't read.
+  claim before DataFolder.save(_, tree) {
+    last DataFolder.read returned found and (found is none or found == tree)
+  }
+
   kept = @read() else Snapshot.of(Colony(Clock.monotonic()))
   if kept.restore(Clock.monotonic()) is none { fail Unusable.breaks_rules }
 
@@ -64,3 +69,5 @@ fn unseal(contents: [u8]) -> Snapshot? {
   body = contents[checksum_size..]
   if crc.crc32c(0, body) == checksum { bytes.try_decode<Snapshot>(body) } else { none }
 }
+
+pub proof fn a_save_reads_back(tree: Snapshot) { claim unseal(seal(tree)) == tree }

@@ -19,6 +19,13 @@ pub fn run(folder: DataFolder) {
 }
 
 fn keep(folder: DataFolder) {
+  // **Only what has been saved counts as kept.**
+  claim before hub.set_kept(kept) {
+    last hub.snapshot returned taken
+      and taken.1 == kept
+      and DataFolder.save(tree: taken.0) returned _
+  }
+
   (tree, mark) = hub.snapshot()
   tasks.uncanceled(forever, () => folder.save(tree)) catch e {
     Log.line("can't keep the tree: {e}")

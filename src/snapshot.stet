@@ -104,3 +104,48 @@ fn could_move_in(lodger: Lodger, all_rings: [Ring]) -> Bool {
     and not lodger.builders.is_empty()
     and lodger.builders.all(builder => Name.of(builder) is not none)
 }
+
+// ## What a restart keeps
+
+// **A restart brings back the tree just as it stood,** however long the server was stopped. The
+// times are any that a clock can really give.
+pub proof fn restart_keeps_the_tree(before: Colony, now: MonotonicTime) {
+  require now <= MonotonicTime.distant_future() - 20m
+
+  claim if Snapshot.of(before).restore(now) is some(after) {
+    after.now == now
+      and after.birds.is_empty()
+      and after.lodgers == before.lodgers
+      and after.last_id == before.last_id
+      and after.weave.strands.size == before.weave.strands.size
+      and every at, strand in after.weave.strands {
+        was = before.weave.strands[at]
+        Strand { ..strand, dries_at: was.dries_at } == was
+      }
+  }
+
+  // **Time spent stopped never dries my grass,** and doesn't freshen it.
+  claim if Snapshot.of(before).restore(now) is some(after) {
+    every at, strand in after.weave.strands {
+      strand.dries_at - now == max(before.weave.strands[at].dries_at - before.now, 0s)
+    }
+  }
+
+  // **It never brings a wind closer,** or changes which one is next.
+  claim if Snapshot.of(before).restore(now) is some(after) {
+    if before.forecast is some(was) {
+      after.forecast is some(next)
+        and next.wind == was.wind
+        and next.due - now == max(was.due - before.now, 3m)
+    } else {
+      after.forecast is none
+    }
+  }
+}
+
+// The hub can skip a save, since only the time could differ.
+pub proof fn same_tree_is_kept_alike(one: Colony, other: Colony) {
+  require one.has_same_tree(other), one.now == other.now
+
+  claim Snapshot.of(one) == Snapshot.of(other)
+}

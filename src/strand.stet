@@ -82,6 +82,8 @@ pub spec fn Strand.is_whole(self) -> Bool {
 
 // For a strand that wasn't threaded by a blade.
 pub fn Strand.lies_whole(self) -> Bool {
+  claim result == @is_whole()
+
   first = @stitches.first() else return false
   if @tail is some(twig) and not first.leads_to(twig) { return false }
   if @tip is some(twig) and not @stitches[@stitches.size - 1].leads_to(twig) { return false }
@@ -96,6 +98,8 @@ pub fn Strand.lies_whole(self) -> Bool {
 }
 
 fn Stitch.leads_to(self, square: Square) -> Bool {
+  claim result == @runs_to(square)
+
   way = @square.direction_to(square) else return false
   @course is :bent or (@course is :across) == (way is :left | :right)
 }

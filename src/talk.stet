@@ -34,6 +34,8 @@ fn leave(name: Name, address: Addr) {
 }
 
 pub fn handle_connection(edit connection: listener.Connection) {
+  claim never uses listener.Connection.send except [tell]
+
   tell(edit connection, "The Weaverbird Colony. What's your name?\n")
   var turns = Bucket.full(pace, Clock.monotonic())
   member = tasks.limit_waits(max_time_to_join, () => join(edit connection, edit turns))
@@ -107,6 +109,8 @@ fn next_line(edit connection: listener.Connection, name: Name) -> List<u8>? {
 
 // All that a player is sent comes through here, so that nobody learns of what a crash could undo.
 fn tell(edit connection: listener.Connection, text: Str) {
+  claim before listener.Connection.send(_, _) { hub.wait_until_kept returned true }
+
   if text.is_empty() { return }
   if not hub.is_kept() { connection.flush() }
   if not hub.wait_until_kept() { fail listener.EndReason.aborted }
