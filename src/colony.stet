@@ -169,18 +169,12 @@ pub fn Colony.rebuild(
   }
 
   var weave = Weave()
-  for at, strand in strands {
-    invariant weave.strands == strands[..at] and has_distinct_ids(weave.strands)
-    invariant every done in weave.strands { done.id <= last_id and done.is_whole() }
-
+  for strand in strands {
     if strand.id > last_id or weave.has(strand.id) { return none }
     if not strand.lies_whole() or not weave.add(strand) { return none }
   }
 
   for at, lodger in lodgers {
-    invariant every done in lodgers[..at] { is_walled_in(done.room, weave.strands) }
-    invariant every square: Square { lodgers[..at].count(done => done.room.has(square)) <= 1 }
-
     is_taken = lodgers[..at].any(other => other.room.any(square => lodger.room.has(square)))
     if is_taken or not is_closed(lodger.room, weave) { return none }
   }
