@@ -61,7 +61,13 @@ pub fn Forecast.announcement(self, now: MonotonicTime) -> Text {
   "A {@wind.name} is {(@due - now).ms().ceil_div(1000).with_noun("second", "seconds")} away."
 }
 
-pub type Refusal = no_blade | beak_is_full | no_such_strand | guarded_by(Text)
+pub type Refusal =
+  | no_blade
+  | beak_is_full
+  | no_such_strand
+  | guarded_by(Text)
+  | too_short_for(StrandId)
+  | too_dry_for(StrandId)
 
 pub type Colony {
   pub readonly now: MonotonicTime,
@@ -276,7 +282,7 @@ fn Colony.homeless_in(self, after: Weave) -> List<Lodger> {
   @lodgers.filter(lodger => not is_closed(lodger.room, after))
 }
 
-// Every change to the weave comes through here, since it may turn a lodger out.
+// Every strand that comes or goes does so through here, since it may turn a lodger out.
 fn Colony.set_weave(edit self, after: Weave) {
   proved require has_distinct_ids(after.strands)
   proved require every strand in after.strands { strand.id <= @last_id and strand.is_whole() }
@@ -457,6 +463,25 @@ fn Colony.release(edit self, name: Name, blade: Blade, tip: Twig?) -> Release {
   @tell_weavers(crossed, except: name, "{name} weaves strand {strand.id} through")
   @set_weave(after)
   Release { strand, grip, stays: true }
+}
+
+// Uses up the blade to replace a strand's grass, and returns that strand. `id` is none if the bird
+// named an empty square.
+pub fn Colony.renew(edit self, name: Name, id: StrandId?) -> Strand {
+  blade = @blade_of(name)
+  if blade.tip() is not none { fail Snag.already_started }
+
+  at = @weave.strands.find_where(strand => strand.id == id) else fail Refusal.no_such_strand
+  strand = @weave.strands[at]
+  if @is_guarded(strand, name) { fail Refusal.guarded_by(strand.weaver) }
+  if blade.squares_left() < strand.stitches.size { fail Refusal.too_short_for(strand.id) }
+  if blade.is_dry(@now) and not strand.is_straight_and_loose() {
+    fail Refusal.too_dry_for(strand.id)
+  }
+
+  @bird_to_edit(name).blade = none
+  @weave.set_dries_at(at, blade.dries_at)
+  @weave.strands[at]
 }
 
 // ## Pulling

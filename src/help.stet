@@ -60,6 +60,8 @@ pub const commands = """
     back, back 3        draw the tip back
     wrap, wrap up       wrap the tip round a twig beside it, and let go
     done, drop          let go with the tip loose, or throw the blade away
+    renew 3, renew d24  use up a blade that isn't started, to replace the grass
+                        of your own strand, or that of a bird who's away
   UNPICKING   Name a strand by its number, or by a square where it's on top.
     tug 3               see what would fall with it
     pull 3              pull out your own strand, or that of a bird who's away
@@ -76,6 +78,8 @@ pub const commands = """
   and under. It needs 2 to stay up, from twigs or from strands that are up without
   it. Blades cross at right angles, and can't bend on a crossing.
   GRASS  It dries 20 minutes after it's plucked. Then it won't bend or wrap.
+  A renewed strand lies as it did, and dries when its new blade would have. That
+  blade has to be long enough, and green if the strand is bent or wrapped.
   WIND   A breeze takes a strand with less than 3 grip, a gust 4, and a gale 5.
   They snap dry grass that runs over 10, 7 or 4 squares without a crossing.
   RINGS  Visitors want a closed room, with crossings in its walls. A thin spot is

@@ -285,6 +285,15 @@ test "of several birds who reach for one square at once, one gets it" {
   })
 }
 
+test "`renew` needs a strand, or its whole line does nothing" {
+  with_server(() => {
+    join(["ann"])
+    expect send("ann", "fetch renew")
+      == "Name one strand, by its number or by a square that it's on top of.\n"
+    expect send("ann", "drop") == "Your beak is empty, so `fetch` a blade.\n"
+  })
+}
+
 // ## Pulling
 
 // Ann's strands 1 to 3 hang from a twig, and bo's strand 4 is held only by them.

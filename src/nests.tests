@@ -12,6 +12,14 @@ pub const ring = "fetch start b4 down 5 right 6 up 4 wrap"
 pub const left_wall = "fetch start b3 s e o e s w u w s e o e s w u w done"
 pub const right_wall = "fetch start b11 s w o w s e u e s w o w s e u e done"
 
+// Strands 1 to 3 hang from a twig, and strand 4 runs straight through them, with loose ends.
+pub const mat: List<Text> = [
+  "fetch start b24 s 5 done",
+  "fetch start b25 s 5 done",
+  "fetch start b26 s 5 done",
+  "fetch start d23 e o u o done",
+]
+
 // Plays a line, and returns the reply.
 pub fn play(edit colony: Colony, name: Name, line: Str) -> Text {
   commands.run(edit colony, name, protocol.parse(line) catch e { panic("{e.reason}") })

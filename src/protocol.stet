@@ -3,6 +3,7 @@ import ./blade { Grass }
 import ./strand { Side, StrandId }
 import ./tree { Direction, Square, columns }
 import ./visitors { Visitor }
+import ./weave { Weave }
 
 pub type Command =
   | steps(List<Step>)
@@ -21,6 +22,14 @@ pub type Command =
 // A strand, by its number or as the one on top at a square.
 pub type Target = numbered(StrandId) | on_top_at(Square)
 
+// Returns none for a square with no strand on it. A number isn't checked.
+pub fn Target.id_in(self, weave: Weave) -> StrandId? {
+  match self {
+    :numbered(id) => id
+    :on_top_at(square) => weave.top_at(square)?.id
+  }
+}
+
 // One line can hold any number of these.
 pub type Step =
   | fetch(Grass)
@@ -30,6 +39,7 @@ pub type Step =
   | wrap(Direction?)
   | done
   | drop
+  | renew(Target)
 
 // What a player is told about a line that isn't a command.
 pub data BadLine { reason: Text }
@@ -99,6 +109,7 @@ fn parse_step(word: Str, next: Str) -> (List<Step>, Int) {
     }
     "done" => ([:done], 1)
     "drop" => ([:drop], 1)
+    "renew" => ([:renew(parse_target([next]))], 2)
     else => fail BadLine { reason: "I don't understand `{word}` there. Try `help`." }
   }
 }

@@ -10,6 +10,23 @@ test "steps can share a line, in long words or short" {
   ])
 }
 
+test "`renew` names a strand as `tug` does, and takes just one word" {
+  expect parse("fetch renew 1 fetch straw RENEW E3 e 3") == :steps([
+    :fetch(:green),
+    :renew(:numbered(1)),
+    :fetch(:straw),
+    :renew(:on_top_at(Square { row: 4, column: 2 })),
+    :thread(:right, none),
+    :thread(:right, none),
+    :thread(:right, none),
+  ])
+
+  line = each("fetch renew", "renew fetch", "renew z9", "renew e 3", "renew 99999999999999999999")
+  expect parse(line) fails BadLine {
+    reason: "Name one strand, by its number or by a square that it's on top of.",
+  }
+}
+
 test "a line with a mistake anywhere is refused whole" {
   line =
     each("fetch start", "start z9", "down 0", "down 37", "back 99999999999999999999", "s -1", "say")

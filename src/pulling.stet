@@ -22,10 +22,7 @@ pub fn pull(edit colony: Colony, name: Name, target: Target) -> Text {
 }
 
 fn find(colony: Colony, target: Target) -> StrandId {
-  match target {
-    :numbered(id) => id
-    :on_top_at(square) => colony.weave.top_at(square)?.id else fail Refusal.no_such_strand
-  }
+  target.id_in(colony.weave) else fail Refusal.no_such_strand
 }
 
 fn preview(colony: Colony, name: Name, fall: Fall) -> Text {

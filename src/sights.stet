@@ -61,10 +61,13 @@ pub fn strands_near(colony: Colony, name: Name) -> Text {
 
 fn describe(colony: Colony, strand: Strand) -> Text {
   path = path_of(strand.tail, strand.stitches, strand.tip)
-  minutes_left = (strand.dries_at - colony.now).ms().ceil_div(60_000)
-  state: Text = if strand.is_dry(colony.now) { "dry" } else { "green for {minutes_left} min" }
   "Strand {strand.id}: {strand.weaver}'s, {path[0]} to {path[path.size - 1]}, "
-    + "grip {colony.weave.grip(strand)}, {state}."
+    + "grip {colony.weave.grip(strand)}, {freshness(colony, strand)}."
+}
+
+pub fn freshness(colony: Colony, strand: Strand) -> Text {
+  minutes_left = (strand.dries_at - colony.now).ms().ceil_div(60_000)
+  if strand.is_dry(colony.now) { "dry" } else { "green for {minutes_left} min" }
 }
 
 pub fn forecast(colony: Colony, name: Name) -> Text {

@@ -1,4 +1,5 @@
-// A blade of grass that has been woven. A strand never changes: it stays as it is, or it falls.
+// A blade of grass that has been woven. A strand lies as it is until it falls. Only its age can be
+// changed, by renewing it.
 import ./tree { Square, Twig, are_side_by_side }
 
 pub type StrandId = Int
@@ -33,6 +34,11 @@ pub fn Strand.is_dry(self, now: MonotonicTime) -> Bool { now >= @dries_at }
 
 pub fn Strand.wraps(self) -> Int {
   (if @tail is none { 0 } else { 1 }) + (if @tip is none { 0 } else { 1 })
+}
+
+// This is the only shape that dry grass can be given.
+pub fn Strand.is_straight_and_loose(self) -> Bool {
+  @wraps() == 0 and @stitches.all(stitch => stitch.course is not :bent)
 }
 
 pub fn Strand.has(self, square: Square) -> Bool { @stitches.any(stitch => stitch.square == square) }

@@ -196,6 +196,11 @@ pub fn Weave.add(edit self, strand: Strand) -> Bool {
   true
 }
 
+// Nothing has to be hung again, since age has no bearing on what holds a strand up.
+pub fn Weave.set_dries_at(edit self, at: Int, dries_at: MonotonicTime) {
+  @strands[at].dries_at = dries_at
+}
+
 // Hangs as many of these strands as will stay up. One only counts as support once it's up itself,
 // so loose strands can't hold each other.
 pub fn hang(strands: [Strand]) -> Weave {

@@ -52,6 +52,10 @@ fn take_step(edit colony: Colony, name: Name, step: Step) -> Text? {
       colony.drop(name)
       return "The blade flutters to the ground."
     }
+    :renew(target) => {
+      strand = colony.renew(name, target.id_in(colony.weave))
+      return "Strand {strand.id} is renewed: {sights.freshness(colony, strand)}."
+    }
   }
 
   none
@@ -70,6 +74,8 @@ pub fn explain_refusal(refusal: Refusal) -> Text {
     :beak_is_full => "You're still weaving a blade. End it with `wrap`, `done` or `drop`."
     :no_such_strand => "There's no such strand. `strands` lists those near you."
     :guarded_by(weaver) => "That's {weaver}'s strand, and {weaver} is here to chase you off."
+    :too_short_for(id) => "That blade is too short for strand {id}."
+    :too_dry_for(id) => "Dry grass is too brittle to bend or wrap as strand {id} does."
   }
 }
 

@@ -1,0 +1,171 @@
+// Renewing, by the lines that a player types and the replies that it's sent.
+import ./cloth { dawn }
+import ./help
+import ./nests { mat, play, woven }
+
+fn first_nest() -> Colony {
+  var colony = woven([nests.ring, nests.left_wall])
+  expect play(edit colony, "ann", "sing finch").contains("settles in")
+  _ = colony.take_news()
+  colony
+}
+
+// The reply says why, and nothing at all has changed.
+fn expect_refusal(edit colony: Colony, name: Name, line: Str, why: Str) {
+  before = copy colony
+  expect play(edit colony, name, line).lines()[0] == why
+  expect colony.has_same_tree(before) and colony.birds == before.birds
+}
+
+test "a renewal changes only that strand's age and my beak" {
+  var colony = first_nest()
+  colony.set_time(dawn + 130s)
+  (picture, close_up) = (play(edit colony, "ann", "tree"), play(edit colony, "ann", "look"))
+  birds = copy colony.birds
+  expect play(edit colony, "ann", "fetch renew 1") == """
+    {close_up}
+    You tear a green blade from the tussocks below.
+    Strand 1 is renewed: green for 20 min.
+    """
+  expect colony.birds == birds and colony.take_news().is_empty()
+  expect play(edit colony, "ann", "tree") == picture and picture.contains("F")
+  expect play(edit colony, "ann", "strands") == """
+    Strand 1: ann's, b4 to b10, grip 7, green for 20 min.
+    Strand 2: ann's, b3 to f3, grip 5, green for 18 min.
+    """
+  expect play(edit colony, "ann", "fetch start b24 s 5 done").contains("Strand 3 holds")
+}
+
+test "a renewed strand dries when its blade would have" {
+  var colony = first_nest()
+  _ = play(edit colony, "ann", "fetch")
+  colony.set_time(dawn + 310s)
+  expect play(edit colony, "ann", "renew 2").ends_with("\nStrand 2 is renewed: green for 15 min.")
+}
+
+test "a nest that has dried is green once it's renewed, and stands the wind" {
+  var colony = first_nest()
+  green = play(edit colony, "ann", "look")
+  colony.set_time(dawn + 20m)
+  colony.expect_wind(each(:breeze, :gust, :gale), 3m)
+  expect play(edit colony, "ann", "wind").contains("Strand 1 would snap.")
+  expect play(edit colony, "ann", "look") != green
+
+  expect play(edit colony, "ann", "fetch renew 1 fetch renew 2") == """
+    {green}
+    You tear a green blade from the tussocks below.
+    Strand 1 is renewed: green for 20 min.
+    You tear a green blade from the tussocks below.
+    Strand 2 is renewed: green for 20 min.
+    """
+  expect play(edit colony, "ann", "wind").ends_with("It would take nothing of yours.")
+  colony.set_time(dawn + 23m)
+  colony.blow()
+  expect colony.weave.strands.size == 2 and colony.lodgers.size == 1
+}
+
+test "straw can renew a straight strand, and a square names the strand on top" {
+  var colony = woven(mat)
+  for (line, reply) in [
+    ("fetch straw renew 4", "Strand 4 is renewed: dry."),
+    ("fetch renew d24", "Strand 4 is renewed: green for 20 min."),
+    ("fetch renew d25", "Strand 2 is renewed: green for 20 min."),
+  ] {
+    expect play(edit colony, "ann", line).ends_with(reply)
+  }
+}
+
+test "a blade needs as many squares as the strand has in the open air" {
+  var colony = woven(mat)
+  expect play(edit colony, "ann", "fetch straw start m3 e 2 s").contains("Snap!")
+  _ = play(edit colony, "ann", "back 3")
+  expect_refusal(edit colony, "ann", "renew 4", "That blade is too short for strand 4.")
+  expect play(edit colony, "ann", "look").contains("In your beak: 3 squares of dry grass.")
+
+  _ = play(edit colony, "ann", "fetch straw start m3 e 3 s")
+  _ = play(edit colony, "ann", "back 4")
+  expect play(edit colony, "ann", "renew 4").ends_with("Strand 4 is renewed: dry.")
+}
+
+test "a wrap takes none of the blade, so green grass can renew the longest green strand" {
+  var colony = woven(["fetch start k2 s 8 e 9 n 7 done", "fetch start b21 s 8 e 9 n 7 wrap"])
+  expect colony.weave.strands.map(strand => strand.stitches.size) == [24, 24]
+  expect play(edit colony, "ann", "fetch renew {each(1, 2)}").ends_with("green for 20 min.")
+}
+
+test "a neighbor may renew my strand only while I'm away, and it stays mine" {
+  var colony = first_nest()
+  expect_refusal(edit colony, "bo", "renew 9", "Your beak is empty, so `fetch` a blade.")
+  expect play(edit colony, "bo", "fetch renew 9")
+    .contains("There's no such strand. `strands` lists those near you.")
+  expect_refusal(
+    edit colony,
+    "bo",
+    "renew 1",
+    "That's ann's strand, and ann is here to chase you off.",
+  )
+
+  colony.leave("ann")
+  expect play(edit colony, "bo", "renew 1").ends_with("Strand 1 is renewed: green for 20 min.")
+  expect colony.join("ann")
+  expect help.greet(edit colony, "ann").starts_with("Still up: your strands 1, 2.\n")
+}
+
+test "a started blade renews nothing, and stays under a strand that's renewed" {
+  var colony = first_nest()
+  _ = play(edit colony, "bo", "fetch start e11 w u")
+  expect_refusal(edit colony, "bo", "renew 1", "This blade is already started.")
+
+  sight = play(edit colony, "bo", "look")
+  colony.set_time(dawn + 1m)
+  expect play(edit colony, "ann", "fetch renew 1").contains("Strand 1 is renewed")
+  expect play(edit colony, "bo", "look") == sight and sight.contains("(|)===   .")
+}
+
+test "the first reason to refuse is the one that's given, and it ends the line" {
+  // Bo's blade is dry, and has snapped to 2 squares. Strand 1 is ann's, and strand 2 is bo's.
+  var colony = woven([nests.ring])
+  _ = play(edit colony, "bo", "{nests.left_wall} fetch straw start m3 e s")
+  (first, target, why) = each(
+    ("drop", "t1", "Your beak is empty, so `fetch` a blade."),
+    ("back", "t1", "This blade is already started."),
+    ("drop fetch start b24", "9", "This blade is already started."),
+    ("back 2", "t1", "There's no such strand. `strands` lists those near you."),
+    ("back 2", "b4", "There's no such strand. `strands` lists those near you."),
+    ("back 2", "1", "That's ann's strand, and ann is here to chase you off."),
+    ("back 2", "2", "That blade is too short for strand 2."),
+  )
+  _ = play(edit colony, "bo", first)
+  expect_refusal(edit colony, "bo", "renew {target} fetch drop", why)
+}
+
+test "dry grass can't renew a strand that has a bend, or a wrap at either end" {
+  var colony = woven(
+    mat + [
+      each(
+        "fetch start b4 s 3 done",
+        "fetch start e4 n 2 wrap",
+        "fetch start e23 e u o u e s done",
+      ),
+    ]
+  )
+  (line, age) = each(("fetch straw", 0s), ("fetch", 20m))
+  _ = play(edit colony, "ann", line)
+  colony.set_time(dawn + age)
+  expect_refusal(
+    edit colony,
+    "ann",
+    "renew 5",
+    "Dry grass is too brittle to bend or wrap as strand 5 does.",
+  )
+}
+
+test "a blade that's about to dry can still renew a ring, which then dries sooner" {
+  var colony = woven([])
+  _ = play(edit colony, "bo", "fetch")
+  colony.set_time(dawn + 20m - 1ms)
+  _ = play(edit colony, "ann", nests.ring)
+  colony.leave("ann")
+  expect play(edit colony, "bo", "renew 1").ends_with("Strand 1 is renewed: green for 1 min.")
+  expect colony.weave.strands[0].dries_at == dawn + 20m
+}
