@@ -55,6 +55,17 @@ pub data Fall { pulled: StrandId, others: List<Strand>, homeless: List<Lodger> }
 
 pub fn Fall.is_harmless(self) -> Bool { @others.is_empty() and @homeless.is_empty() }
 
+// A preview doesn't show how old a strand is, so renewing one doesn't spoil it.
+fn Fall.is_same_as(self, other: Fall) -> Bool {
+  if @pulled != other.pulled or @homeless != other.homeless { return false }
+  if @others.size != other.others.size { return false }
+  for at, strand in @others {
+    if not strand.is_same_as(other.others[at]) { return false }
+  }
+
+  true
+}
+
 pub data Forecast { wind: Wind, due: MonotonicTime }
 
 pub fn Forecast.announcement(self, now: MonotonicTime) -> Text {
@@ -579,7 +590,8 @@ pub fn Colony.pull(edit self, name: Name, id: StrandId) -> Pull {
   if not @weave.has(id) { fail Refusal.no_such_strand }
   after = @weave.without(id)
   fall = @fall_to(after, id)
-  if not fall.is_harmless() and @bird(name).shown?.value != fall { return :warned(@tug(name, id)) }
+  was_shown = @bird(name).shown is some(preview) and preview.is_same_as(fall)
+  if not fall.is_harmless() and not was_shown { return :warned(@tug(name, id)) }
 
   @tell_weavers(fall.others, except: name, "{name} pulls out strand {id}, which brings down")
   @set_weave(after)

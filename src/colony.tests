@@ -118,6 +118,27 @@ test "a warning only covers what it showed" {
     == ["ann pulls out strand 1, which brings down your strands 4, 5."]
 }
 
+test "a warning still counts once a strand that it showed is renewed" {
+  var colony = with_warps()
+  expect colony.weave_across("bo", "d2", [:over, :under, :over]).stays
+  expect colony.pull("ann", 2) is :warned(_)
+
+  colony.set_time(dawn + 1m)
+  colony.fetch("bo", each(Grass.all))
+  _ = colony.renew("bo", 4)
+  expect colony.pull("ann", 2) is :pulled(fall) and fall.others.map(strand => strand.id) == [4]
+}
+
+test "a warning doesn't cover a new strand that lies just where the one it showed did" {
+  var colony = with_warps()
+  expect colony.weave_across("bo", "d2", [:over, :under, :over]).stays
+  expect colony.pull("ann", 2) is :warned(_)
+
+  expect colony.pull("bo", 4) is :pulled(_)
+  expect colony.weave_across("bo", "d2", [:over, :under, :over]).stays
+  expect colony.pull("ann", 2) is :warned(fall) and fall.others.map(strand => strand.id) == [5]
+}
+
 test "a neighbor's strand can be pulled only while that bird is away" {
   var colony = with_warps()
   expect colony.pull("bo", 1) fails Refusal.guarded_by("ann")

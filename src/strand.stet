@@ -36,6 +36,11 @@ pub fn Strand.wraps(self) -> Int {
   (if @tail is none { 0 } else { 1 }) + (if @tip is none { 0 } else { 1 })
 }
 
+// They differ in age at most, as a strand does before and after it's renewed.
+pub fn Strand.is_same_as(self, other: Strand) -> Bool {
+  Strand { ..self, dries_at: other.dries_at } == other
+}
+
 // This is the only shape that dry grass can be given.
 pub fn Strand.is_straight_and_loose(self) -> Bool {
   @wraps() == 0 and @stitches.all(stitch => stitch.course is not :bent)
