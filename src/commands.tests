@@ -5,7 +5,7 @@ import ./cloth { ids, model_standing }
 import ./nests
 import ./protocol { Step }
 import ./snapshot { Snapshot }
-import ./strand { Side, Stitch, path_of }
+import ./strand { Side, Stitch, Strand, path_of }
 import ./tree { Direction, Square }
 import ./wind { Wind }
 import ./rings
@@ -18,6 +18,8 @@ type Move =
   | thread(Direction, Side)
   | back
   | finish
+  | swap_blade(Grass)
+  | renew(Spot)
   | tug(Spot)
   | pull(Spot)
   | sing(Visitor)
@@ -44,6 +46,12 @@ fn make_move(edit colony: Colony, name: Name, move: Move) {
       step(edit colony, name, [:wrap(none)])
       step(edit colony, name, [:done])
     }
+    :swap_blade(grass) => {
+      step(edit colony, name, [:drop])
+      colony.set_time(colony.now + 1s)  // so that a renewal makes a difference
+      step(edit colony, name, [:fetch(grass)])
+    }
+    :renew(spot) => step(edit colony, name, [:renew(:on_top_at(spot.square()))])
     :tug(spot) => _ = run(edit colony, name, :tug(:on_top_at(spot.square())))
     :pull(spot) => _ = run(edit colony, name, :pull(:on_top_at(spot.square())))
     :sing(visitor) => _ = run(edit colony, name, :sing(visitor))
@@ -62,12 +70,41 @@ fn make_move(edit colony: Colony, name: Name, move: Move) {
   }
 }
 
+// The strands as they should be once this bird has asked to renew the one on top at a square.
+fn model_renewal(colony: Colony, name: Name, square: Square) -> List<Strand> {
+  var strands = copy colony.weave.strands
+  blade = colony.bird(name).blade else return strands
+  if blade.tail is not none or not blade.stitches.is_empty() { return strands }
+
+  var top: (Int, Int)? = none
+  for at, strand in strands {
+    stitch = strand.stitches.first_where(stitch => stitch.square == square) else continue
+    if not (top is some((_, height)) and height > stitch.height) { top = (at, stitch.height) }
+  }
+
+  (at, _) = top else return strands
+  Strand { weaver, tail, stitches, tip, .. } = strands[at]
+  ways = Set.of(every_step(path_of(tail, stitches, tip)))
+  needs_green = tail is not none or tip is not none or ways.size > 1
+  if (weaver == name or not colony.birds.keys().any(bird => bird == weaver))
+      and blade.squares_left() >= stitches.size
+      and (colony.now < blade.dries_at or not needs_green) {
+    strands[at].dries_at = blade.dries_at
+  }
+
+  strands
+}
+
 fn make_checked_move(edit colony: Colony, name: Name, move: Move) {
   before = copy colony.weave.strands
+  lodgers = copy colony.lodgers
+  renewed = if move is :renew(spot) { model_renewal(colony, name, spot.square()) } else { none }
   make_move(edit colony, name, move)
   check_rules(colony)
   if colony.weave.strands != before or move is :sing(_) | :dry_out { check_restart(colony) }
-  if move is not :pull(_) | :blow(_) {
+  if renewed is some(strands) {
+    expect colony.weave.strands == strands and colony.lodgers == lodgers
+  } else if move is not :pull(_) | :blow(_) {
     expect colony.weave.strands.first_items(before.size) == before
   }
 }
@@ -133,10 +170,10 @@ test "the rules hold whatever two birds do" (moves: List<(Player, Move)>) {
 test "the rules hold through a long game" {
   set_time_limit(120s)
   var colony = nests.woven([nests.ring, nests.left_wall]), luck = random.new(each(1, 2))
-  var most_strands = 0
-  for _ in 0..4_000 {
+  var most_strands = 0, renewals = 0
+  for _ in 0..4_200 {
     spot = Spot { row: 1 + luck.below(2) * luck.below(7), column: 1 + luck.below(6) }
-    move: Move = match luck.below(200) {
+    move: Move = match luck.below(210) {
       0..=39 => :begin(if luck.chance(0.9) { :green } else { :straw }, spot)
       40..=159 => :thread(Direction.all[luck.below(4)], Side.all[luck.below(2)])
       160..=164 => :back
@@ -145,12 +182,21 @@ test "the rules hold through a long game" {
       193..=195 => :sing(:finch)
       196..=197 => :rejoin
       198 => :blow(Wind.all[luck.below(3)])
-      else => :dry_out
+      199 => :dry_out
+      else => :renew(Spot { ..spot, row: 2 + luck.below(3) })
     }
 
-    make_checked_move(edit colony, Name(Player.all[luck.below(2)].name), move)
+    // A beak mostly holds a blade that's started, which renews nothing.
+    name = Name(Player.all[luck.below(2)].name)
+    if move is :renew(_) and luck.chance(0.7) {
+      make_checked_move(edit colony, name, :swap_blade(Grass.all[luck.below(2)]))
+    }
+
+    before = copy colony.weave.strands
+    make_checked_move(edit colony, name, move)
+    if move is :renew(_) and colony.weave.strands != before { renewals += 1 }
     most_strands = max(most_strands, colony.weave.strands.size)
   }
 
-  expect most_strands >= 8
+  expect most_strands >= 8 and renewals >= 10
 }

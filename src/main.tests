@@ -332,6 +332,20 @@ test "a strand that's anchored just as its support is pulled never falls unseen"
   })
 }
 
+test "a strand that's renewed just as its support is pulled falls as the preview showed" {
+  with_server(() => {
+    weave_together()
+    _ = send("ann", "tug 2")
+    (pull, renewal) = simulate(
+      only: [],
+      () => tasks.all(() => send("ann", "pull 2"), () => send("bo", "fetch straw renew 4")),
+    )
+    expect pull.ends_with("You pull out strand 2, and down goes bo's strand 4.\n")
+    expect renewal.contains("Strand 4 is renewed: dry.") != renewal.contains("no such strand")
+    expect not send("bo", "strands").contains("Strand 4")
+  })
+}
+
 // ## Wind
 
 test "within five minutes a wind is announced, and takes what was forecast" {
