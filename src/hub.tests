@@ -16,12 +16,15 @@ test "only a change to what's kept has to wait for the disk"
     ("sing finch", true),
     (nests.left_wall, false),
     ("sing finch", false),
+    ("fetch renew 9", true),
     ("pull 2", true),
     ("pull 2", false),
   ] {
     expect is_kept_after(colony => _ = nests.play(edit colony, "ann", line)) == is_passing
   }
 
+  _ = tasks.sleep(1s)
+  expect not is_kept_after(colony => _ = nests.play(edit colony, "ann", "fetch renew 1"))
   expect not is_kept_after(colony => colony.expect_wind(:breeze, 0s))
   expect not is_kept_after(colony => colony.blow())
 }

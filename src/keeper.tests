@@ -116,6 +116,37 @@ test "a neighbor who is shown a strand, or told of it, never sees it undone" {
   })
 }
 
+test "a renewal that I was told of isn't undone" {
+  with_server(() => {
+    _ = join("ann")
+    for line in [nests.ring, nests.left_wall, "sing finch"] { _ = send("ann", line) }
+    wait(130s)
+    crash_on("ann", "fetch renew 1", "Strand 1 is renewed", is_power_cut: each(false, true))
+    start([])
+    expect rejoin("ann")
+      == "Still up: your strands 1, 2.\nThe red-headed finch at d7 is still at home.\n"
+    expect send("ann", "strands").lines() == [
+      "Strand 1: ann's, b4 to b10, grip 7, green for 20 min.",
+      "Strand 2: ann's, b3 to f3, grip 5, green for 18 min.",
+    ]
+  })
+}
+
+test "a neighbor who is shown a renewal never sees it undone" {
+  with_server(() => {
+    _ = join("ann") + join("bob")
+    for line in nests.mat { _ = send("ann", line) }
+    _ = send("bob", "look d25")
+    set_disk_fault(:slow(1s))
+    _ = write_bytes("ann", "fetch straw renew 4\n", 1ms)
+    crash_on("bob", "strands", "grip 2, dry.", is_power_cut: true)
+    set_disk_fault(:ok)
+    start([])
+    _ = rejoin("ann")
+    expect send("ann", "strands").ends_with("Strand 4: ann's, d23 to d26, grip 2, dry.\n")
+  })
+}
+
 test "a change that can't be kept stops the server, and nobody hears of it" {
   with_server(() => {
     _ = join("ann") + join("bob")

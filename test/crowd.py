@@ -272,6 +272,37 @@ def keep_overnight(folder):
     assert_refused(f"{folder}/tree", "can't keep the tree")
 
 
+def renew_together(folder):
+    """Every bird sends the longest line of renewals at once, and then the server is killed."""
+    with running("--data", folder):
+        weavers = [Bird(f"old{name}") for name in NAMES]
+        fill_tree(weavers)
+        green = weavers[0].ask("tree")
+        for weaver in weavers:
+            weaver.quit()
+
+        birds = [Bird(name) for name in NAMES]
+        lines = [f"fetch renew {1 + at % 9} " * 36 for at in range(MAX_BIRDS)]
+        began = time.monotonic()
+        with ThreadPoolExecutor(MAX_BIRDS) as pool:
+            replies = list(pool.map(Bird.ask, birds, lines))
+            seconds = time.monotonic() - began
+            assert all(reply.count("is renewed: green for 20 min.") == 36 for reply in replies)
+            assert birds[0].ask("tree") == green
+
+            # Straw renews all the wefts but the three that start on a twig.
+            lines = [f"fetch straw renew {1 + at}" for at in range(MAX_BIRDS)]
+            renewed = sum("is renewed: dry." in reply for reply in pool.map(Bird.ask, birds, lines))
+        dry = birds[0].ask("tree")
+        assert renewed == 117, renewed
+        assert dry == re.sub(r"@-[-|]+|-", lambda it: "~" if it[0] == "-" else it[0], green)
+
+    with running("--data", folder) as server:
+        assert Bird("ann").ask("tree") == dry
+        stop(server)
+    print(f"{36 * MAX_BIRDS} renewals took {seconds:.2f} s")
+
+
 def assert_refused(folder, why):
     second = command("--data", folder, port=PORT + 1)
     outcome = subprocess.run(second, capture_output=True, text=True, timeout=20)
@@ -289,3 +320,4 @@ with tempfile.TemporaryDirectory(dir=".") as top:
         play()
         stop(server)
     keep_overnight(f"{top}/not/yet/made")
+    renew_together(f"{top}/renewed")
