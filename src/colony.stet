@@ -4,10 +4,12 @@ import bytes { Bytes }
 import ./blade { Blade, Grass, Snag, Surroundings }
 import ./picture { View }
 import ./rings { Ring, is_closed, is_walled_in }
-import ./strand { Side, Stitch, Strand, StrandId, has_distinct_ids, is_unbroken, numbers }
+import ./strand {
+  Side, Stitch, Strand, StrandId, all_lie_on, has_distinct_ids, is_unbroken, numbers,
+}
 import ./tree { Direction, Square, Twig }
 import ./visitors { Complaint, Visitor }
-import ./weave { Weave, can_hang, grip_on, grip_to_stay }
+import ./weave { Weave, can_hang, grip_on, grip_to_stay, is_listed_once }
 import ./wind { Wind }
 
 pub type Name = Text where is_name(it)
@@ -55,8 +57,22 @@ pub data Fall { pulled: StrandId, others: List<Strand>, homeless: List<Lodger> }
 
 pub fn Fall.is_harmless(self) -> Bool { @others.is_empty() and @homeless.is_empty() }
 
+// The strand may have been renewed since it was shown.
+spec fn Fall.shows(self, strand: Strand) -> Bool {
+  any other in @others { other.lies_like(strand) }
+}
+
+spec fn Fall.looks_like(self, other: Fall) -> Bool {
+  @pulled == other.pulled
+    and @homeless == other.homeless
+    and @others.size == other.others.size
+    and all_lie_on(@others, other.others)
+}
+
 // A preview doesn't show how old a strand is, so renewing one doesn't spoil it.
 fn Fall.is_same_as(self, other: Fall) -> Bool {
+  claim result == @looks_like(other)
+
   if @pulled != other.pulled or @homeless != other.homeless { return false }
   if @others.size != other.others.size { return false }
   for at, strand in @others {
@@ -118,8 +134,12 @@ pub type Colony {
   claim every strand in @weave.strands { strand.id <= @last_id }
   claim has_distinct_ids(@weave.strands)
 
-  // **Only a pull or a wind takes a strand.** Their own claims say which.
-  claim every pub method except [pull, blow] { (old @weave.strands).is_prefix_of(@weave.strands) }
+  // **Only a pull or a wind takes a strand.** Their own claims say which. Only a renewal changes
+  // one, and then just its age.
+  claim every pub method except [pull, blow] { all_lie_on(old @weave.strands, @weave.strands) }
+  claim every pub method except [pull, blow, renew] {
+    (old @weave.strands).is_prefix_of(@weave.strands)
+  }
 
   // **A crossing stays as its weaver chose it, and dry grass takes no bend or wrap.**
   claim every pub method {
@@ -130,7 +150,8 @@ pub type Colony {
     }
   }
 
-  claim every pub method {
+  // `renew` claims the same for itself.
+  claim every pub method except [renew] {
     every strand in @weave.strands {
       (old @weave.strands).has(strand) or any name, bird in old @birds {
         name == strand.weaver and bird.blade is some(blade) and blade.becomes(strand, @now)
@@ -479,6 +500,46 @@ fn Colony.release(edit self, name: Name, blade: Blade, tip: Twig?) -> Release {
 // Uses up the blade to replace a strand's grass, and returns that strand. `id` is none if the bird
 // named an empty square.
 pub fn Colony.renew(edit self, name: Name, id: StrandId?) -> Strand {
+  // **A refusal changes nothing.**
+  claim if fails { identical(self, old self) }
+
+  // **Renewing changes only that strand's age and my beak.**
+  claim identical(self, Colony { ..old self, birds: @birds, weave: @weave })
+  claim @leaves_others_alone(old self, name)
+  claim @weave.strands.size == old @weave.strands.size
+  claim if succeeds {
+    (old @birds).get(name) is some(bird)
+      and @birds.get(name) == Bird { ..bird, blade: none }
+      and bird.blade is some(blade)
+      and result.dries_at == blade.dries_at
+      and result.id == id
+      and every at, was in old @weave.strands {
+        @weave.strands[at] == if was.id == id { result } else { was }
+      }
+  }
+
+  // **My grass is mine,** while I'm here.
+  claim every strand in old @weave.strands {
+    if strand.weaver != name and (old self).is_here(strand.weaver) { @weave.strands.has(strand) }
+  }
+
+  // **Dry grass takes no bend or wrap.**
+  claim every strand in @weave.strands {
+    (old @weave.strands).has(strand) or @now < strand.dries_at or strand.suits_dry_grass()
+  }
+
+  // It's refused only for those, or for want of a strand, or of a free blade that's long enough.
+  claim succeeds
+    == ((old self).beak(name) is some(blade)
+      and blade.tail is none
+      and blade.stitches.is_empty()
+      and any strand in old @weave.strands {
+        strand.id == id
+          and (strand.weaver == name or not (old self).is_here(strand.weaver))
+          and blade.squares_left() >= strand.stitches.size
+          and (@now < blade.dries_at or strand.suits_dry_grass())
+      })
+
   blade = @blade_of(name)
   if blade.tip() is not none { fail Snag.already_started }
 
@@ -490,6 +551,7 @@ pub fn Colony.renew(edit self, name: Name, id: StrandId?) -> Strand {
     fail Refusal.too_dry_for(strand.id)
   }
 
+  proof is_listed_once(@weave, at)
   @bird_to_edit(name).blade = none
   @weave.set_dries_at(at, blade.dries_at)
   @weave.strands[at]
@@ -543,9 +605,7 @@ pub fn Colony.pull(edit self, name: Name, id: StrandId) -> Pull {
   // So is any lodger who has to leave.
   spec shown = (old self).shown_for(name, id)
   claim every strand in old @weave.strands {
-    @weave.strands.has(strand)
-      or strand.id == id
-      or (shown is some(fall) and fall.others.has(strand))
+    @weave.strands.has(strand) or strand.id == id or (shown is some(fall) and fall.shows(strand))
   }
 
   claim every lodger in old @lodgers {
@@ -577,7 +637,9 @@ pub fn Colony.pull(edit self, name: Name, id: StrandId) -> Pull {
 
   // A warning is a tug, and is never the same as the one before. Nothing else counts as one.
   claim if succeeds and result is :warned(fall) {
-    @shown_for(name, id) == fall and shown != fall and @is_told_by(fall, @weave.without(id))
+    @shown_for(name, id) == fall
+      and not (shown is some(earlier) and earlier.looks_like(fall))
+      and @is_told_by(fall, @weave.without(id))
   } else {
     identical(@birds, old @birds)
   }
@@ -609,7 +671,7 @@ pub spec fn Colony.holds_no_surprise(self, before: Colony, name: Name) -> Bool {
     (every strand in before.weave.strands {
       @weave.strands.has(strand)
         or strand.id == pulled
-        or (shown is some(fall) and fall.others.has(strand))
+        or (shown is some(fall) and fall.shows(strand))
     })
       and every lodger in before.lodgers {
         @lodgers.has(lodger) or (shown is some(fall) and fall.homeless.has(lodger))
@@ -635,7 +697,7 @@ pub fn Colony.expect_wind(edit self, wind: Wind, after: Duration) {
 
 fn Colony.next_wind(self) -> Forecast { @forecast else panic("a wind is forecast before it comes") }
 
-// The strands that the next wind would take, if nobody weaves or pulls until then.
+// The strands that the next wind would take, if nobody weaves, renews or pulls until then.
 pub fn Colony.at_risk(self) -> List<Strand> {
   // **The forecast is what the wind will take,** since `blow` leaves this same weave.
   claim @forecast is some(next) and every strand: Strand {

@@ -4,12 +4,16 @@ import ./help
 import ./protocol { Command }
 import ./pulling
 import ./sights
+import ./strand { all_lie_on }
 import ./visitors { Visitor }
 import ./weaving
 
 pub fn run(edit colony: Colony, name: Name, command: Command) -> Text {
-  // **No command but `pull` takes a strand.**
-  claim command is :pull(_) or (old colony.weave.strands).is_prefix_of(colony.weave.strands)
+  // **No command but `pull` takes a strand,** and only `renew` changes one's age.
+  claim command is :pull(_) or all_lie_on(old colony.weave.strands, colony.weave.strands)
+  claim command is :pull(_)
+    or (command is :steps(steps) and weaving.has_renewal(steps))
+    or (old colony.weave.strands).is_prefix_of(colony.weave.strands)
 
   // **A pull never counts as its own preview.**
   claim if command is :pull(_) { colony.holds_no_surprise(old colony, name) }

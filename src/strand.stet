@@ -37,12 +37,32 @@ pub fn Strand.wraps(self) -> Int {
 }
 
 // They differ in age at most, as a strand does before and after it's renewed.
+pub spec fn Strand.lies_like(self, other: Strand) -> Bool {
+  @id == other.id
+    and @weaver == other.weaver
+    and @tail == other.tail
+    and @stitches == other.stitches
+    and @tip == other.tip
+}
+
+// Each strand of `before` is in its place in `after`, at any age, and more may follow.
+pub spec fn all_lie_on(before: [Strand], after: [Strand]) -> Bool {
+  before.size <= after.size and every at in 0..before.size { after[at].lies_like(before[at]) }
+}
+
 pub fn Strand.is_same_as(self, other: Strand) -> Bool {
+  claim result == @lies_like(other)
+
   Strand { ..self, dries_at: other.dries_at } == other
 }
 
-// This is the only shape that dry grass can be given.
+pub spec fn Strand.suits_dry_grass(self) -> Bool {
+  @tail is none and @tip is none and every stitch in @stitches { stitch.course is not :bent }
+}
+
 pub fn Strand.is_straight_and_loose(self) -> Bool {
+  claim result == @suits_dry_grass()
+
   @wraps() == 0 and @stitches.all(stitch => stitch.course is not :bent)
 }
 

@@ -2,7 +2,7 @@
 // some strands go, the rest are hung again from the twigs outward.
 part proofs/weave
 
-import ./strand { Side, Stitch, Strand, StrandId, keeps_to_fresh_air }
+import ./strand { Side, Stitch, Strand, StrandId, all_lie_on, keeps_to_fresh_air }
 import ./tree { Square }
 
 const grip_of_wrap = 2
@@ -198,7 +198,14 @@ pub fn Weave.add(edit self, strand: Strand) -> Bool {
 
 // Nothing has to be hung again, since age has no bearing on what holds a strand up.
 pub fn Weave.set_dries_at(edit self, at: Int, dries_at: MonotonicTime) {
+  proved require 0 <= at < @strands.size
+  claim @strands.size == old @strands.size and all_lie_on(old @strands, @strands)
+  claim @strands[at].dries_at == dries_at
+  claim every other in 0..@strands.size { other == at or @strands[other] == (old @strands)[other] }
+
+  spec before = @strands
   @strands[at].dries_at = dries_at
+  proof age_is_no_support(before, @strands)
 }
 
 // Hangs as many of these strands as will stay up. One only counts as support once it's up itself,

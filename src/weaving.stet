@@ -3,11 +3,17 @@ import ./blade { Snag }
 import ./colony { Colony, Name, Refusal, Release }
 import ./protocol { Step }
 import ./sights
+import ./strand { all_lie_on }
 import ./weave { grip_to_stay }
+
+pub spec fn has_renewal(steps: [Step]) -> Bool {
+  any step in steps { step is :renew(_) }
+}
 
 // Stops at the first step that's refused, and keeps those before it.
 pub fn run(edit colony: Colony, name: Name, steps: [Step]) -> Text {
-  claim (old colony.weave.strands).is_prefix_of(colony.weave.strands)
+  claim all_lie_on(old colony.weave.strands, colony.weave.strands)
+  claim has_renewal(steps) or (old colony.weave.strands).is_prefix_of(colony.weave.strands)
   claim colony.leaves_others_alone(old colony, name)
 
   var lines = List<Text>(), has_changed_tree = false
@@ -32,7 +38,8 @@ pub fn run(edit colony: Colony, name: Name, steps: [Step]) -> Text {
 }
 
 fn take_step(edit colony: Colony, name: Name, step: Step) -> Text? {
-  claim (old colony.weave.strands).is_prefix_of(colony.weave.strands)
+  claim all_lie_on(old colony.weave.strands, colony.weave.strands)
+  claim step is :renew(_) or (old colony.weave.strands).is_prefix_of(colony.weave.strands)
   claim colony.leaves_others_alone(old colony, name)
 
   match step {

@@ -77,3 +77,32 @@ pub proof fn group_is_hung(weave: Weave, group: [Strand], left: [Strand]) {
     if not left.has(last) { fits_back(weave, last, left) }
   }
 }
+
+// Strands hang in the same order at any age.
+proof fn age_is_no_support(before: [Strand], after: [Strand]) {
+  require before.size == after.size, all_lie_on(before, after), hangs_in_order(before)
+  claim hangs_in_order(after)
+
+  prove every at in 0..after.size { grip_on(after[at], after[..at]) >= 2 } by {
+    sides_ignore_age(after[at].stitches, before[..at], after[..at])
+  }
+}
+
+proof fn sides_ignore_age(stitches: [Stitch], before: [Strand], after: [Strand]) {
+  require before.size == after.size, all_lie_on(before, after)
+  claim sides_on(stitches, before) == sides_on(stitches, after)
+  decreases stitches.size
+
+  if stitches.last() is some(last) {
+    prove side_on(last, before) == side_on(last, after)
+    sides_ignore_age(stitches[..stitches.size - 1], before, after)
+  }
+}
+
+// A strand can't cross itself, so it's only listed once.
+pub proof fn is_listed_once(weave: Weave, at: Int) {
+  require 0 <= at < weave.strands.size, weave.strands[at].stitches.size > 0
+  claim every other in 0..weave.strands.size {
+    other == at or weave.strands[other] != weave.strands[at]
+  }
+}
