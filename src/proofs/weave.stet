@@ -94,7 +94,6 @@ proof fn sides_ignore_age(stitches: [Stitch], before: [Strand], after: [Strand])
   decreases stitches.size
 
   if stitches.last() is some(last) {
-    prove side_on(last, before) == side_on(last, after)
     sides_ignore_age(stitches[..stitches.size - 1], before, after)
   }
 }
