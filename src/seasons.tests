@@ -1,0 +1,90 @@
+// Winds that come late, against the real main.
+import sim
+import server/scenarios { close, kill, main_host, start, wait, write_bytes, write_bytes_until }
+import ./main
+import ./nests
+
+with scenarios
+
+// Ann is in the tree from the start.
+fn with_server(is_kept: Bool, scenario: fn()) {
+  var settings: List<Text> = ["--listen", "127.0.0.1:8090"]
+  if is_kept { settings += ["--data", "nest"] }
+  scenarios.run(main.main, settings: settings, () => {
+    sim.set_max_delay(0s)  // These tests count the seconds.
+    expect send("ann", "ann").contains("Welcome")
+    scenario()
+  })
+}
+
+fn send(bird: Str, line: Str) -> Text { write_bytes(bird, "{line}\n", 1s).bytes().utf8_lossy() }
+
+// Returns all that the bird is sent, up to these words.
+fn hear(bird: Str, words: Str, timeout: Duration) -> Text {
+  heard = write_bytes_until(bird, "", timeout, got => got.bytes().contains(words)).bytes()
+  expect heard.utf8_lossy().contains(words)
+  heard.utf8_lossy()
+}
+
+fn pause(time: Duration) {
+  main_host().pause(time)
+  wait(time)
+}
+
+fn weave_first_nest() {
+  for line in [nests.ring, nests.left_wall] { _ = send("ann", line) }
+  expect send("ann", "sing finch").contains("settles in")
+}
+
+// For each of the strands near ann that's green.
+fn minutes_of_green() -> List<Int> {
+  send("ann", "strands").lines().filter_map(line => {
+    (try line.cut_text("green for ").1).trim_suffix(" min.").to_int()
+  })
+}
+
+// ## Pauses
+
+test "a late warning gives 30 seconds, and grass that's plucked in them stays green" {
+  with_server(is_kept: each(false, true), () => {
+    weave_first_nest()
+    pause(25m)
+    _ = hear("ann", "is 30 seconds away.", 1s)
+    wait(10s)
+    expect send("ann", "wind").contains("is 20 seconds away.")
+    expect send("ann", "fetch renew 1 fetch renew 2\nfetch").count("green for 20 min.") == 2
+
+    _ = hear("ann", "Everything holds.", 20s)
+    expect minutes_of_green() == [20, 20]
+    expect send("ann", "look").contains("24 squares of green grass")
+
+    _ = hear("ann", "Everything holds.", 5m)
+    expect minutes_of_green().size == 2 and send("ann", "look").contains("F")
+  })
+}
+
+test "the time that a wind was overdue is never made up, even by a restart" {
+  with_server(is_kept: true, () => {
+    weave_first_nest()
+    pause(25m)
+    _ = hear("ann", "Everything holds.", 31s)
+    expect minutes_of_green().count(minutes => minutes >= 15) == 2
+
+    kill()
+    start([])
+    close("ann")
+    expect send("ann", "ann").ends_with("The red-headed finch at d7 is still at home.\n")
+    expect minutes_of_green().count(minutes => minutes >= 15) == 2
+  })
+}
+
+test "a pause after the warning earns no second one, and doesn't dry my grass" {
+  with_server(is_kept: each(false, true), () => {
+    weave_first_nest()
+    _ = hear("ann", "is 30 seconds away.", 5m)
+    wait(10s)
+    pause(25m)
+    expect not hear("ann", "Everything holds.", 1s).contains("The leaves stir.")
+    expect minutes_of_green().count(minutes => minutes >= 15) == 2
+  })
+}
