@@ -97,7 +97,8 @@ pub type Refusal =
   | too_dry_for(StrandId)
 
 pub type Colony {
-  pub readonly now: MonotonicTime,
+  pub readonly now: MonotonicTime,    // the tree's own time, by which grass ages and winds are due
+  pub readonly clock: MonotonicTime,  // what the real clock last read
   pub readonly birds: Map<Name, Bird> = Map(),
   pub readonly weave: Weave = Weave(),
   pub readonly lodgers: List<Lodger> = [],
@@ -173,7 +174,9 @@ pub type Colony {
     every name: Name { @birds.has(name) == (old @birds).has(name) }
   }
 
-  claim every pub method except [set_time] { @now == old @now }
+  // **Grass never ages faster than the clock,** so a green blade gets all of its 20 minutes.
+  claim every pub method { 0s <= @now - old @now <= @clock - old @clock }
+  claim every pub method except [set_time] { @now == old @now and @clock == old @clock }
 
   // **The wind that was forecast is the next to blow,** and no grass dries while it's overdue.
   claim every pub method except [expect_wind, blow] { @forecast == old @forecast }
@@ -186,7 +189,7 @@ pub type Colony {
     }
   }
 
-pub fn Colony.new(now: MonotonicTime) -> Colony { Colony { now } }
+pub fn Colony.new(now: MonotonicTime) -> Colony { Colony { now, clock: now } }
 
 // The colony with just these things in it, and every bird away. Returns none if it would break one
 // of the claims on Colony or Weave.
@@ -199,6 +202,7 @@ pub fn Colony.rebuild(
 ) -> Colony? {
   claim if result is some(colony) {
     colony.now == now
+      and colony.clock == now
       and colony.birds.is_empty()
       and colony.weave.strands == strands
       and colony.lodgers == lodgers
@@ -218,7 +222,7 @@ pub fn Colony.rebuild(
   }
 
   if forecast is some(next) and next.due < now { return none }
-  Colony { now, weave, lodgers, forecast, last_id }
+  Colony { now, clock: now, weave, lodgers, forecast, last_id }
 }
 
 // Whether they agree on all that outlasts a restart, apart from the time.
@@ -230,8 +234,12 @@ pub fn Colony.has_same_tree(self, other: Colony) -> Bool {
 }
 
 // The hub calls this before each change. Time waits for a wind whose timer is late.
-pub fn Colony.set_time(edit self, now: MonotonicTime) {
-  @now = if @forecast is some(next) { min(now, next.due) } else { now }
+pub fn Colony.set_time(edit self, clock: MonotonicTime) {
+  require clock >= @clock
+  claim @clock == clock
+
+  @now = if @forecast is some(next) { min(clock, next.due) } else { clock }
+  @clock = clock
 }
 
 // ## News
