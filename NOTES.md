@@ -22,6 +22,7 @@
 16. A kept tree that's damaged, breaks the game's rules or is in use is never served or replaced.
 17. The data folder doesn't grow for as long as the server runs, and without `--data` nothing is written.
 18. Renewing changes only that strand's age and my beak. Nothing falls, every crossing keeps the same strand on top, and no lodger leaves.
+19. A green blade stays green for at least 20 minutes after I pluck it, and no wind blows less than 30 seconds after its warning.
 
 ## Other rules
 - Decided by the owner: a grip of 2 is enough, which is one wrap or two changes between over and under.
@@ -37,7 +38,7 @@
 - A blade in a beak holds nothing up, and the wind doesn't touch it. It's lost when its bird leaves.
 - A blade that snaps stays in the beak, as long as it was when it broke.
 - `renew` reaches any strand in the tree, as `pull` does, even one that's out of the close-up.
-- A wind judges dryness at the time that it was due. If a busy server is late with it, no grass ages until it has blown.
+- During a pause, grass ages as usual until a warning or a wind falls due. Visitors drop in by the clock.
 - A preview stops counting once what would fall has changed, so the next pull shows it afresh. Renewing a strand that would fall isn't such a change.
 - Pulling your own strand may bring down a neighbor's, who is then told.
 - The edge of the grid isn't a wall, and a wall between two closed spaces isn't thin.

@@ -10,7 +10,7 @@ import ./strand {
 import ./tree { Direction, Square, Twig }
 import ./visitors { Complaint, Visitor }
 import ./weave { Weave, can_hang, grip_on, grip_to_stay, is_listed_once }
-import ./wind { Wind }
+import ./wind { Wind, warning_time }
 
 pub type Name = Text where is_name(it)
 
@@ -103,6 +103,7 @@ pub type Colony {
   pub readonly weave: Weave = Weave(),
   pub readonly lodgers: List<Lodger> = [],
   pub readonly forecast: Forecast? = none,
+  warned_at: MonotonicTime? = none,  // by the clock, if that wind has had its warning
   pub readonly last_id: StrandId = 0,
   news: List<News> = [],
 }
@@ -182,6 +183,11 @@ pub type Colony {
   claim every pub method except [expect_wind, blow] { @forecast == old @forecast }
   claim if @forecast is some(next) { @now <= next.due }
 
+  // **A wind is never due less than 30 seconds after its warning,** however late that is.
+  claim every pub method except [expect_wind, warn_of_wind] { @warned_at == old @warned_at }
+  claim if @warned_at is some(warning) { warning <= @clock }
+  claim if @forecast is some(next) { next.due - @now >= 30s - (@clock - (@warned_at else @clock)) }
+
   // **Only a tug or a pull counts as a preview.**
   claim every pub method except [tug, pull] {
     every name, bird in @birds {
@@ -221,7 +227,7 @@ pub fn Colony.rebuild(
     if is_taken or not is_closed(lodger.room, weave) { return none }
   }
 
-  if forecast is some(next) and next.due < now { return none }
+  if forecast is some(next) and next.due - now < warning_time { return none }
   Colony { now, clock: now, weave, lodgers, forecast, last_id }
 }
 
@@ -233,12 +239,22 @@ pub fn Colony.has_same_tree(self, other: Colony) -> Bool {
     and @weave.strands == other.weave.strands
 }
 
-// The hub calls this before each change. Time waits for a wind whose timer is late.
+// The hub calls this before each change.
 pub fn Colony.set_time(edit self, clock: MonotonicTime) {
   require clock >= @clock
   claim @clock == clock
 
-  @now = if @forecast is some(next) { min(clock, next.due) } else { clock }
+  // **Time stands still just while a wind or its warning is overdue,** and never makes that up.
+  spec on_time = old @now + (clock - old @clock)
+  claim @now
+    == if @forecast is some(next) {
+      min(on_time, if @warned_at is none { next.due - 30s } else { next.due })
+    } else {
+      on_time
+    }
+
+  passed = clock - @clock
+  @now += if @forecast is none { passed } else { min(passed, @time_until_due()) }
   @clock = clock
 }
 
@@ -698,12 +714,20 @@ spec fn Colony.shown_for(self, name: Name, pulled: StrandId) -> Fall? {
 // ## Wind
 
 pub fn Colony.expect_wind(edit self, wind: Wind, after: Duration) {
-  require after >= 0s
+  require warning_time <= after <= MonotonicTime.distant_future() - @now
+  claim @warned_at is none
 
   @forecast = Forecast { wind, due: @now + after }
+  @warned_at = none
 }
 
 fn Colony.next_wind(self) -> Forecast { @forecast else panic("a wind is forecast before it comes") }
+
+// How long it is until the next wind's warning, or after that, until the wind itself.
+pub fn Colony.time_until_due(self) -> Duration {
+  calm = @next_wind().due - @now
+  if @warned_at is none { calm - warning_time } else { calm }
+}
 
 // The strands that the next wind would take, if nobody weaves, renews or pulls until then.
 pub fn Colony.at_risk(self) -> List<Strand> {
@@ -718,12 +742,21 @@ pub fn Colony.at_risk(self) -> List<Strand> {
 }
 
 pub fn Colony.warn_of_wind(edit self) {
+  require @warned_at is none
+  claim @warned_at == @clock
+
   next = @next_wind()
+  @warned_at = @clock
   @tell_everyone("The leaves stir. {next.announcement(@now)}")
   @tell_weavers(@at_risk(), except: none, "Type `wind` to see why it would take")
 }
 
 pub fn Colony.blow(edit self) {
+  require @forecast?.due == @now
+
+  // **No wind blows less than 30 seconds after its warning.**
+  claim @warned_at is some(warning) and @clock - warning >= 30s
+
   // **The wind leaves just the sound work,** and takes just what was forecast, however late it is.
   claim old @forecast is some(next)
     and next.wind.leaves(@weave.strands, old @weave.strands, next.due)

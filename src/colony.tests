@@ -169,7 +169,7 @@ test "the wind takes what it warned of, and tells each weaver" {
   expect colony.wrap("bo", none).stays
 
   colony.expect_wind(:gust, 30s)
-  colony.warn_of_wind()
+  nests.await_wind(edit colony)
   colony.blow()
   expect colony.weave.strands.map(strand => strand.id) == [4]
   expect colony.take_news().filter(news => news.to == "ann").map(news => news.line) == [
@@ -304,6 +304,7 @@ test "a wind that comes late spares the strand that the forecast spared" {
 test "straw that's woven while a wind is overdue still snaps, and time then goes on" {
   var colony = nests.woven(["fetch start b2 s 3 e n 2 wrap", "fetch start b4 s 3 e n 2 wrap"])
   colony.expect_wind(:breeze, 3m)
+  nests.await_wind(edit colony)
   colony.set_time(dawn + 3m + 5ms)
   expect nests.play(edit colony, "bo", "fetch straw start d1 e o u o u e 11 done")
     .contains("Strand 3 holds, with grip 3.")
@@ -311,5 +312,5 @@ test "straw that's woven while a wind is overdue still snaps, and time then goes
   expect colony.weave.strands.map(strand => strand.id) == [1, 2]
 
   colony.set_time(dawn + 4m)
-  expect colony.now == dawn + 4m
+  expect colony.now == dawn + 4m - 5ms
 }

@@ -48,7 +48,7 @@ fn make_move(edit colony: Colony, name: Name, move: Move) {
     }
     :swap_blade(grass) => {
       step(edit colony, name, [:drop])
-      colony.set_time(colony.now + 1s)  // so that a renewal makes a difference
+      colony.set_time(colony.clock + 1s)  // so that a renewal makes a difference
       step(edit colony, name, [:fetch(grass)])
     }
     :renew(spot) => step(edit colony, name, [:renew(:on_top_at(spot.square()))])
@@ -60,13 +60,14 @@ fn make_move(edit colony: Colony, name: Name, move: Move) {
       expect colony.join(name)
     }
     :blow(wind) => {
-      colony.expect_wind(wind, 0s)
+      colony.expect_wind(wind, 30s)
       forecast = colony.at_risk()
       before = copy colony.weave
+      nests.await_wind(edit colony)
       colony.blow()
       expect before.lost_in(colony.weave) == forecast
     }
-    :dry_out => colony.set_time(colony.now + 20m)
+    :dry_out => colony.set_time(colony.clock + 20m)
   }
 }
 

@@ -25,7 +25,9 @@ test "only a change to what's kept has to wait for the disk"
 
   _ = tasks.sleep(1s)
   expect not is_kept_after(colony => _ = nests.play(edit colony, "ann", "fetch renew 1"))
-  expect not is_kept_after(colony => colony.expect_wind(:breeze, 0s))
+  expect not is_kept_after(colony => colony.expect_wind(:breeze, 30s))
+  expect is_kept_after(colony => colony.warn_of_wind())
+  _ = tasks.sleep(30s)
   expect not is_kept_after(colony => colony.blow())
 }
 

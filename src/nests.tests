@@ -25,9 +25,17 @@ pub fn play(edit colony: Colony, name: Name, line: Str) -> Text {
   commands.run(edit colony, name, protocol.parse(line) catch e { panic("{e.reason}") })
 }
 
-// The wind blows at once.
+// Lets time pass, through the next wind's warning, until that wind is due.
+pub fn await_wind(edit colony: Colony) {
+  colony.set_time(colony.clock + colony.time_until_due())
+  colony.warn_of_wind()
+  colony.set_time(colony.clock + 30s)
+}
+
+// The wind blows 30 seconds from now.
 pub fn blow(edit colony: Colony, wind: Wind) {
-  colony.expect_wind(wind, 0s)
+  colony.expect_wind(wind, 30s)
+  await_wind(edit colony)
   colony.blow()
 }
 

@@ -5,7 +5,6 @@ import ./hub
 import ./visitors { Visitor }
 import ./wind { Wind, longest_calm, shortest_calm }
 
-const warning_time = 30s
 const time_between_visits = 2m
 
 // Each entry is equally likely.
@@ -16,23 +15,29 @@ pub fn run() { _ = tasks.all(send_winds, send_visitors) }
 
 fn send_winds() {
   // A tree that was kept may have its next wind already.
-  var calm =
-    hub.change(colony => colony.forecast.map(next => next.due - colony.now)) else forecast_wind()
+  if hub.change(colony => colony.forecast is none) { forecast_wind() }
   loop {
-    if tasks.sleep(calm - warning_time) is not :woke { return }
+    if not sleep_until_due() { return }
     happen(colony => colony.warn_of_wind())
-    if tasks.sleep(warning_time) is not :woke { return }
+    if not sleep_until_due() { return }
     happen(colony => colony.blow())
-    calm = forecast_wind()
+    forecast_wind()
   }
 }
 
-// Returns how long it is until that wind.
-fn forecast_wind() -> Duration {
+// Returns false if the server is stopping.
+fn sleep_until_due() -> Bool {
+  loop {
+    left = hub.change(colony => colony.time_until_due())
+    if left == 0s { return true }
+    if tasks.sleep(left) is not :woke { return false }
+  }
+}
+
+fn forecast_wind() {
   wind = winds[Random.below(winds.size)]
   calm = shortest_calm + Duration.from_ms(Random.below((longest_calm - shortest_calm).ms()))
   happen(colony => colony.expect_wind(wind, calm))
-  calm
 }
 
 fn send_visitors() {

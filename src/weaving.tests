@@ -59,7 +59,7 @@ test "a nest that has dried is green once it's renewed, and stands the wind" {
     Strand 2 is renewed: green for 20 min.
     """
   expect play(edit colony, "ann", "wind").ends_with("It would take nothing of yours.")
-  colony.set_time(dawn + 23m)
+  nests.await_wind(edit colony)
   colony.blow()
   expect colony.weave.strands.size == 2 and colony.lodgers.size == 1
 }

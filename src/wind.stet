@@ -8,6 +8,8 @@ import ./weave {
 pub const shortest_calm = 3m
 pub const longest_calm = 5m
 
+pub const warning_time = 30s
+
 // A strand needs `force` of grip. If it's dry, it may run no more than `dry_span` squares without
 // a crossing.
 pub table Wind | force: Int | dry_span: Int {
