@@ -1,6 +1,9 @@
 // Winds that come late, against the real main.
+import net
 import sim
-import server/scenarios { close, kill, main_host, start, wait, write_bytes, write_bytes_until }
+import server/scenarios {
+  close, kill, main_host, set_disk_fault, start, wait, write_bytes, write_bytes_until,
+}
 import ./main
 import ./nests
 
@@ -86,5 +89,57 @@ test "a pause after the warning earns no second one, and doesn't dry my grass" {
     pause(25m)
     expect not hear("ann", "Everything holds.", 1s).contains("The leaves stir.")
     expect minutes_of_green().count(minutes => minutes >= 15) == 2
+  })
+}
+
+// ## Stalls
+
+fn time_until_wind() -> Duration {
+  outlook = send("ann", "wind").cut_text(" seconds away. A strand will need").0
+  Duration.from_seconds(outlook.words().last()?.to_int() else panic("no forecast"))
+}
+
+// The next save, which begins within the 10 seconds that this waits, takes this long. The server's
+// timers run meanwhile, which they don't under the fault `:stalled`.
+fn stall_next_save(time: Duration) {
+  set_disk_fault(:slow(time))
+  wait(10s)
+  set_disk_fault(:ok)
+}
+
+test "a warning that waits for the disk gives 30 seconds from when it's sent" {
+  with_server(is_kept: true, () => {
+    _ = send("ann", "fetch start b24 s 5 done")
+    wait(time_until_wind() - 70s)
+    stall_next_save(80s)
+    wait(40s)
+    expect write_bytes("ann", "strands\n", 29s).bytes().is_empty()
+    heard = hear("ann", "is 30 seconds away.", 12s)
+    expect heard.contains("Strand 1: ann's") and not heard.contains("sweeps")
+
+    wait(29s)
+    expect send("ann", "wind").contains("is 1 second away.")
+    _ = hear("ann", "took your strand 1.", 1s)
+  })
+}
+
+test "a stall after the warning earns no second one, and doesn't put the wind off" {
+  with_server(is_kept: true, () => {
+    _ = send("ann", "fetch start b24 s 5 done")
+    _ = hear("ann", "is 30 seconds away.", 5m)
+    stall_next_save(80s)
+    expect not hear("ann", "took your strand 1.", 81s).contains("The leaves stir.")
+  })
+}
+
+test "a bird that's slow to read doesn't delay a wind" {
+  with_server(is_kept: each(false, true), () => {
+    bob = net.connect(net.any_host("127.0.0.1"), 8090)
+    expect Net.write(bob, "bob\n") is :sent
+    wait(time_until_wind() - 35s)
+    expect Net.write(bob, "help\n".repeat(90)) is :sent  // The replies fill his socket.
+    _ = hear("ann", "is 30 seconds away.", 5s)
+    _ = hear("ann", "Everything holds.", 30s)
+    expect send("ann", "who") == "In the tree: ann, bob.\n"
   })
 }
