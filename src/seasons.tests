@@ -1,5 +1,6 @@
 // Winds that come late, against the real main.
 import net
+import random
 import sim
 import server/scenarios {
   close, kill, main_host, set_disk_fault, start, wait, write_bytes, write_bytes_until,
@@ -141,5 +142,62 @@ test "a bird that's slow to read doesn't delay a wind" {
     _ = hear("ann", "is 30 seconds away.", 5s)
     _ = hear("ann", "Everything holds.", 30s)
     expect send("ann", "who") == "In the tree: ann, bob.\n"
+  })
+}
+
+// ## Any mix of them
+
+// A bird that keeps changing the tree, and notes the second at which it hears of each wind.
+type Watcher { socket: net.Conn, chore: Text, warnings: List<Int> = [], winds: List<Int> = [] }
+
+fn Watcher.new(name: Str, twig: Str, square: Str) -> Watcher {
+  socket = net.connect(net.any_host("127.0.0.1"), 8090)
+  expect Net.write(socket, "{name}\n") is :sent
+  Watcher { socket, chore: "fetch start {twig} s done\nsay hi\npull {square}\n" }
+}
+
+fn Watcher.listen(edit self, second: Int) {
+  var bytes = List<u8>()
+  while Net.read_some(@socket, edit bytes, 4096) is :ok(size) and size > 0 {}
+  heard = bytes.utf8_lossy()
+  expect heard.count("The leaves stir.") == heard.count("is 30 seconds away.")
+  @warnings.grow_by(heard.count("The leaves stir."), second)
+  @winds.grow_by(heard.count("sweeps through the thorns."), second)
+}
+
+test "however the server and its disk are held up, each wind comes 30 seconds after one warning" {
+  set_time_limit(120s)
+  var luck = random.new(each(0..8))
+  with_server(is_kept: true, () => {
+    var watchers: List<Watcher> = [
+      Watcher("bo", "b5", "c5"),
+      Watcher("cy", "b7", "c7"),
+      Watcher("di", "b9", "c9"),
+    ]
+    for second in 0..1500 {
+      delay = Duration.from_ms(1 + luck.below(60_000))
+      match luck.below(200) {
+        0 => main_host().pause(delay)
+        1..=2 => set_disk_fault(:stalled("nest"), optional: true)
+        3..=19 => set_disk_fault(:slow(delay), optional: true)
+        20..=29 => set_disk_fault(:ok)
+        else => {}
+      }
+
+      for watcher in watchers {
+        if luck.chance(0.03) { expect Net.write(watcher.socket, watcher.chore) is :sent }
+      }
+
+      wait(1s)
+      for edit watcher in watchers { watcher.listen(second) }
+    }
+
+    for watcher in watchers {
+      expect watcher.winds.size >= 2 and 0 <= watcher.warnings.size - watcher.winds.size <= 1
+      for at, wind in watcher.winds { expect wind - watcher.warnings[at] >= 30 }
+    }
+
+    kill()
+    set_disk_fault(:ok)
   })
 }
