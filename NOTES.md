@@ -22,7 +22,7 @@
 16. A kept tree that's damaged, breaks the game's rules or is in use is never served or replaced.
 17. The data folder doesn't grow for as long as the server runs, and without `--data` nothing is written.
 18. Renewing changes only that strand's age and my beak. Nothing falls, every crossing keeps the same strand on top, and no lodger leaves.
-19. A green blade stays green for at least 20 minutes after I pluck it, and no wind blows less than 30 seconds after its warning.
+19. A green blade stays green for at least 20 minutes after I pluck it, and no wind blows less than 30 seconds after its warning could be sent.
 
 ## Other rules
 - Decided by the owner: a grip of 2 is enough, which is one wrap or two changes between over and under.

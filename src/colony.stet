@@ -103,7 +103,7 @@ pub type Colony {
   pub readonly weave: Weave = Weave(),
   pub readonly lodgers: List<Lodger> = [],
   pub readonly forecast: Forecast? = none,
-  warned_at: MonotonicTime? = none,  // by the clock, if that wind has had its warning
+  warned_at: MonotonicTime? = none,  // by the clock, once its warning could be sent
   pub readonly last_id: StrandId = 0,
   news: List<News> = [],
 }
@@ -184,7 +184,7 @@ pub type Colony {
   claim if @forecast is some(next) { @now <= next.due }
 
   // **A wind is never due less than 30 seconds after its warning,** however late that is.
-  claim every pub method except [expect_wind, warn_of_wind] { @warned_at == old @warned_at }
+  claim every pub method except [expect_wind, start_countdown] { @warned_at == old @warned_at }
   claim if @warned_at is some(warning) { warning <= @clock }
   claim if @forecast is some(next) { next.due - @now >= 30s - (@clock - (@warned_at else @clock)) }
 
@@ -742,13 +742,17 @@ pub fn Colony.at_risk(self) -> List<Strand> {
 }
 
 pub fn Colony.warn_of_wind(edit self) {
+  next = @next_wind()
+  @tell_everyone("The leaves stir. {next.announcement(@now)}")
+  @tell_weavers(@at_risk(), except: none, "Type `wind` to see why it would take")
+}
+
+// The warning is overdue until this is called, since it may have to wait for the disk.
+pub fn Colony.start_countdown(edit self) {
   require @warned_at is none
   claim @warned_at == @clock
 
-  next = @next_wind()
   @warned_at = @clock
-  @tell_everyone("The leaves stir. {next.announcement(@now)}")
-  @tell_weavers(@at_risk(), except: none, "Type `wind` to see why it would take")
 }
 
 pub fn Colony.blow(edit self) {

@@ -186,6 +186,7 @@ test "the warning and the wind go by how dry the grass is when the wind blows" {
   colony.set_time(blows_at - 30s)
   colony.expect_wind(:breeze, 30s)
   colony.warn_of_wind()
+  colony.start_countdown()
   expect colony.take_news()
       .has(News { to: "ann", line: "Type `wind` to see why it would take your strand 1." })
     == is_dry
@@ -295,6 +296,7 @@ test "a wind that comes late spares the strand that the forecast spared" {
   // Both timers are 5 ms late, and the ring dries in that time.
   colony.set_time(dawn + 20m - 30s + 4ms)
   colony.warn_of_wind()
+  colony.start_countdown()
   colony.set_time(dawn + 20m + 4ms)
   colony.blow()
   expect colony.weave.has(1)

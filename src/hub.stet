@@ -21,12 +21,15 @@ const tree_kept = tasks.Notify.new()
 pub shared port Shared = SharedState<Hub>
 
 // A change copies each row that it edits, but not what's in a Queue.
-type Outbox { lines: Queue<Text> = Queue(), size: Int = 0, is_full: Bool = false }
+type Outbox { lines: Queue<Message> = Queue(), size: Int = 0, is_full: Bool = false }
 
 fn Outbox.visit_tables(edit self, edit visitor: Visitor) { @lines.visit(edit visitor) }
 
 // A point in the tree's history: how many changes to it had to be kept, and its time.
 pub data Mark { changes: Int, now: MonotonicTime }
+
+// Text for a player, which may be sent once the tree is kept up to that mark.
+pub data Message { text: Text, mark: Mark }
 
 // The colony is Frozen so that emptying an outbox doesn't copy it.
 pub type Hub {
@@ -48,12 +51,13 @@ pub fn new(colony: Colony, is_kept: Bool) -> SharedState<Hub> {
 }
 
 fn Hub.deliver(edit self, edit tx: Tx, news: News) {
+  mark = @mark()
   edit outbox = @outboxes.get_or_insert(news.to, Outbox {})
   if outbox.is_full { return }
   outbox.is_full = outbox.size + news.line.size > max_outbox_size
   line: Text = if outbox.is_full { "* You missed some news.\n" } else { "* {news.line}\n" }
   outbox.size += line.size
-  outbox.lines.push_back(line)
+  outbox.lines.push_back(Message { text: line, mark })
   tx.wake_all(news_key(news.to))
 }
 
@@ -96,12 +100,12 @@ pub fn news_key(name: Name) -> tasks.Notify { news_added.derive_from_text(name) 
 
 pub fn has_news(name: Name) -> Bool { shared_state.read(Shared, hub => hub.outboxes.has(name)) }
 
-pub fn take_news(name: Name) -> Text {
+pub fn take_news(name: Name) -> List<Message> {
   shared_state.change(Shared, (hub, _) => {
-    var text = ""
-    if hub.outboxes.get(name) is some(outbox) { outbox.lines.each(line => text.add(line)) }
+    var news = List<Message>()
+    if hub.outboxes.get(name) is some(outbox) { outbox.lines.each(line => news.push(line)) }
     hub.outboxes.remove(name)
-    text
+    news
   })
 }
 
@@ -115,17 +119,17 @@ fn Hub.has_kept(self, mark: Mark) -> Bool {
   kept.changes >= mark.changes and kept.now + max_slip >= mark.now
 }
 
-pub fn is_kept() -> Bool { shared_state.read(Shared, hub => hub.has_kept(hub.mark())) }
+// Covers all that has happened so far.
+pub fn latest_mark() -> Mark { shared_state.read(Shared, hub => hub.mark()) }
 
-// Waits until all that has happened so far is kept. Returns false if the wait was cut short.
-pub fn wait_until_kept() -> Bool {
-  mark = shared_state.read(Shared, hub => hub.mark())
-  tree_kept.wait_until(forever, () => shared_state.read(Shared, hub => hub.has_kept(mark)))
-}
+pub fn is_kept(mark: Mark) -> Bool { shared_state.read(Shared, hub => hub.has_kept(mark)) }
+
+// Returns false if the wait was cut short.
+pub fn wait_until_kept(mark: Mark) -> Bool { tree_kept.wait_until(forever, () => is_kept(mark)) }
 
 // Returns once there's something to keep, the time is up or the task is canceled.
 pub fn wait_for_change(timeout: Duration) {
-  _ = tree_changed.wait_until(timeout, () => not is_kept())
+  _ = tree_changed.wait_until(timeout, () => not is_kept(latest_mark()))
 }
 
 // The tree as it is now, and the mark to pass to `set_kept` once it's on the disk.

@@ -3,7 +3,7 @@ import ./nests
 fn is_kept_after(act: pure fn(edit Colony) uses nothing) -> Bool {
   set_kept(snapshot().1)
   change(act)
-  is_kept()
+  is_kept(latest_mark())
 }
 
 test "only a change to what's kept has to wait for the disk"
@@ -27,6 +27,7 @@ test "only a change to what's kept has to wait for the disk"
   expect not is_kept_after(colony => _ = nests.play(edit colony, "ann", "fetch renew 1"))
   expect not is_kept_after(colony => colony.expect_wind(:breeze, 30s))
   expect is_kept_after(colony => colony.warn_of_wind())
+  expect is_kept_after(colony => colony.start_countdown())
   _ = tasks.sleep(30s)
   expect not is_kept_after(colony => colony.blow())
 }
@@ -35,9 +36,9 @@ test "nobody is shown a time that's more than 30 seconds past what's kept"
     with Shared = new(Colony(Clock.monotonic()), is_kept: true) {
   _ = tasks.sleep(29s)
   change(_ => {})
-  expect is_kept()
+  expect is_kept(latest_mark())
 
   _ = tasks.sleep(2s)
   change(_ => {})
-  expect not is_kept()
+  expect not is_kept(latest_mark())
 }

@@ -29,6 +29,7 @@ pub fn play(edit colony: Colony, name: Name, line: Str) -> Text {
 pub fn await_wind(edit colony: Colony) {
   colony.set_time(colony.clock + colony.time_until_due())
   colony.warn_of_wind()
+  colony.start_countdown()
   colony.set_time(colony.clock + 30s)
 }
 

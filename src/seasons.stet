@@ -18,18 +18,28 @@ fn send_winds() {
   if hub.change(colony => colony.forecast is none) { forecast_wind() }
   loop {
     if not sleep_until_due() { return }
-    happen(colony => colony.warn_of_wind())
+    isolate(warn)
     if not sleep_until_due() { return }
     happen(colony => colony.blow())
     forecast_wind()
   }
 }
 
+fn warn() {
+  // **A warning's 30 seconds begin only once it can be sent.**
+  claim before Colony.start_countdown(_) {
+    Colony.warn_of_wind returned _ and last hub.wait_until_kept returned true
+  }
+
+  hub.change(colony => colony.warn_of_wind())
+  if hub.wait_until_kept(hub.latest_mark()) { hub.change(colony => colony.start_countdown()) }
+}
+
 // Returns false if the server is stopping.
 fn sleep_until_due() -> Bool {
   loop {
     left = hub.change(colony => colony.time_until_due())
-    if left == 0s { return true }
+    if left == 0s { return not tasks.is_canceled() }
     if tasks.sleep(left) is not :woke { return false }
   }
 }
@@ -48,7 +58,9 @@ fn send_visitors() {
   }
 }
 
+fn happen(event: pure fn(edit Colony) uses nothing) { isolate(() => hub.change(event)) }
+
 // A panic here loses one event, and not everyone's nests.
-fn happen(event: pure fn(edit Colony) uses nothing) {
-  tasks.isolated(() => hub.change(event)) catch why { Log.line("an event was skipped: {why}") }
+fn isolate(event: concurrent fn()) {
+  tasks.isolated(event) catch why { Log.line("an event was skipped: {why}") }
 }

@@ -133,6 +133,18 @@ test "a stall after the warning earns no second one, and doesn't put the wind of
   })
 }
 
+test "a stop while a warning waits for the disk takes nothing" {
+  with_server(is_kept: true, () => {
+    _ = send("ann", "fetch start b24 s 5 done")
+    wait(time_until_wind() - 70s)
+    stall_next_save(80s)
+    wait(65s)
+    start([])
+    close("ann")
+    expect send("ann", "ann").ends_with("Still up: your strand 1.\n")
+  })
+}
+
 test "a bird that's slow to read doesn't delay a wind" {
   with_server(is_kept: each(false, true), () => {
     bob = net.connect(net.any_host("127.0.0.1"), 8090)
@@ -167,7 +179,7 @@ fn Watcher.listen(edit self, second: Int) {
 
 test "however the server and its disk are held up, each wind comes 30 seconds after one warning" {
   set_time_limit(120s)
-  var luck = random.new(each(0..8))
+  var luck = random.new(each(0..100))
   with_server(is_kept: true, () => {
     var watchers: List<Watcher> = [
       Watcher("bo", "b5", "c5"),

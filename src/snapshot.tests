@@ -53,7 +53,7 @@ test "the same wind comes after the time that it had left, or 3 minutes" {
   (left, calm) = each((0s, 180s), (20s, 180s), (180s, 180s), (250s, 250s), (300s, 300s))
   wind = each(Wind.all)
   colony.expect_wind(wind, 300s)
-  colony.warn_of_wind()
+  colony.start_countdown()
   colony.set_time(dawn + 300s - left)
   expect restart(colony).forecast == Forecast { wind, due: tomorrow + calm }
 }

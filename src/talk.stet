@@ -7,7 +7,7 @@ import server/listener
 import ./colony { Name, max_name_size }
 import ./commands
 import ./help
-import ./hub
+import ./hub { Message }
 import ./protocol
 
 const max_line_size = 512
@@ -34,7 +34,7 @@ fn leave(name: Name, address: Addr) {
 }
 
 pub fn handle_connection(edit connection: listener.Connection) {
-  claim never uses listener.Connection.send except [tell]
+  claim never uses listener.Connection.send except [send_when_kept]
 
   tell(edit connection, "The Weaverbird Colony. What's your name?\n")
   var turns = Bucket.full(pace, Clock.monotonic())
@@ -46,32 +46,34 @@ pub fn handle_connection(edit connection: listener.Connection) {
 
   loop {
     wait_for_turn(edit connection, edit turns)
-    line = tasks.limit_waits(max_idle_time, () => next_line(edit connection, member.name)) else {
-      tell(edit connection, "That line is too long.\n")
-      continue
-    }
+    line = tasks.limit_waits(max_idle_time, () => next_line(edit connection, member.name))
 
-    text = protocol.printable(line) else {
-      tell(edit connection, "Send plain text, with no control characters.\n")
-      continue
-    }
-
-    if text.is_empty() { continue }
-    command = protocol.parse(text) catch e {
-      tell(edit connection, "{e.reason}\n")
-      continue
-    }
-
-    if command is :say(words)
-        and not hub.chatter(member.name, member.address, "{member.name} says: {words}") {
-      tell(edit connection, "You're out of breath. Wait a moment, and say it again.\n")
-      continue
-    }
-
-    reply = hub.change(colony => commands.run(edit colony, member.name, command))
-    tell(edit connection, "{reply}\n")
-    if command is :quit { return }
+    // Older news goes first, or a warning could wait for the disk behind the reply.
+    news = hub.take_news(member.name)
+    reply = answer(member, line)
+    mark = hub.latest_mark()
+    tell_news(edit connection, news)
+    send_when_kept(edit connection, Message { text: reply.text, mark })
+    if reply.is_last { return }
   }
+}
+
+data Reply { text: Text, is_last: Bool = false }
+
+// `line` is none if it was too long.
+fn answer(member: Member, line: List<u8>?) -> Reply {
+  bytes = line else return Reply { text: "That line is too long.\n" }
+  text = protocol.printable(bytes)
+    else return Reply { text: "Send plain text, with no control characters.\n" }
+  if text.is_empty() { return Reply { text: "" } }
+  command = protocol.parse(text) catch e { return Reply { text: "{e.reason}\n" } }
+  if command is :say(words)
+      and not hub.chatter(member.name, member.address, "{member.name} says: {words}") {
+    return Reply { text: "You're out of breath. Wait a moment, and say it again.\n" }
+  }
+
+  outcome = hub.change(colony => commands.run(edit colony, member.name, command))
+  Reply { text: "{outcome}\n", is_last: command is :quit }
 }
 
 fn join(edit connection: listener.Connection, edit turns: Bucket) -> Member {
@@ -92,7 +94,7 @@ fn join(edit connection: listener.Connection, edit turns: Bucket) -> Member {
 // Sends the bird its news until a line arrives. Returns none for one that's too long.
 fn next_line(edit connection: listener.Connection, name: Name) -> List<u8>? {
   loop {
-    tell(edit connection, hub.take_news(name))
+    tell_news(edit connection, hub.take_news(name))
     connection.mark_idle()
     line = connection.read_line_or(
       max_line_size,
@@ -107,14 +109,35 @@ fn next_line(edit connection: listener.Connection, name: Name) -> List<u8>? {
   }
 }
 
-// All that a player is sent comes through here, so that nobody learns of what a crash could undo.
 fn tell(edit connection: listener.Connection, text: Str) {
-  claim before listener.Connection.send(_, _) { hub.wait_until_kept returned true }
+  send_when_kept(edit connection, Message { text, mark: hub.latest_mark() })
+}
 
-  if text.is_empty() { return }
-  if not hub.is_kept() { connection.flush() }
-  if not hub.wait_until_kept() { fail listener.EndReason.aborted }
-  connection.send(text)
+// The pieces that are ready go in one write, and none waits for a save that only a later one needs.
+fn tell_news(edit connection: listener.Connection, news: [Message]) {
+  var batch = copy (news.first() else return)
+  for message in news[1..] {
+    if not hub.is_kept(message.mark) {
+      send_when_kept(edit connection, batch)
+      batch.text.clear()
+    }
+
+    batch.text.add(message.text)
+    batch.mark = message.mark
+  }
+
+  send_when_kept(edit connection, batch)
+  connection.flush()  // The listener would hold a warning back while more lines are waiting.
+}
+
+// All that a player is sent comes through here, so that nobody learns of what a crash could undo.
+fn send_when_kept(edit connection: listener.Connection, message: Message) {
+  claim before listener.Connection.send(_, _) { hub.wait_until_kept(message.mark) returned true }
+
+  if message.text.is_empty() { return }
+  if not hub.is_kept(message.mark) { connection.flush() }
+  if not hub.wait_until_kept(message.mark) { fail listener.EndReason.aborted }
+  connection.send(message.text)
 }
 
 // This comes before a line is read, so that even one that's refused takes a turn.
