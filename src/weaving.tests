@@ -1,4 +1,4 @@
-// Renewing, by the lines that a player types and the replies that it's sent.
+// Renewing, and weaving in a home, by the lines that a player types and the replies that it's sent.
 import ./cloth { dawn }
 import ./help
 import ./nests { mat, play, woven }
@@ -16,6 +16,8 @@ fn expect_refusal(edit colony: Colony, name: Name, line: Str, why: Str) {
   expect play(edit colony, name, line).lines()[0] == why
   expect colony.has_same_tree(before) and colony.birds == before.birds
 }
+
+// ## Renewing
 
 test "a renewal changes only that strand's age and my beak" {
   var colony = first_nest()
@@ -168,4 +170,57 @@ test "a blade that's about to dry can still renew a ring, which then dries soone
   colony.leave("ann")
   expect play(edit colony, "bo", "renew 1").ends_with("Strand 1 is renewed: green for 1 min.")
   expect colony.weave.strands[0].dries_at == dawn + 20m
+}
+
+// ## Weaving in a home
+
+const pecked = "Someone lives at c7, and pecks at you."
+
+// Ann's share is 12, and bo's is 1.
+fn shared_nest() -> Colony {
+  var colony = woven([nests.ring, nests.left_wall])
+  expect play(edit colony, "bo", "fetch start b11 s 4 w o done").contains("Strand 3 holds")
+  expect play(edit colony, "ann", "sing finch").contains("settles in")
+  colony
+}
+
+test "one crossing doesn't let a neighbor weave in my lodger's room while I'm here" {
+  var colony = shared_nest()
+  for line in ["fetch start b7 s done", "drop fetch start c7"] {
+    expect play(edit colony, "bo", line).contains(pecked) and colony.lodgers.size == 1
+  }
+
+  expect play(edit colony, "ann", "fetch start b8 s done").contains("Strand 4 holds")
+  expect colony.lodgers.is_empty()
+}
+
+test "a blade that got into the room while I was away goes no further once I'm back" {
+  var colony = shared_nest()
+  colony.leave("ann")
+  expect play(edit colony, "bo", "fetch start b7 s 2").contains("Tip at d7")
+  expect colony.join("ann")
+  expect_refusal(edit colony, "bo", "done drop", pecked)
+  expect_refusal(edit colony, "bo", "s", "Someone lives at e7, and pecks at you.")
+  expect play(edit colony, "bo", "back").contains("Tip at c7")
+
+  colony.leave("ann")
+  expect play(edit colony, "bo", "done").contains("Strand 4 holds") and colony.lodgers.is_empty()
+}
+
+test "letting go is refused after the usual checks, at the blade's first square in the room" {
+  (begun, line, why) = each(
+    ("b7 s e", "wrap", pecked),
+    ("d7 n", "wrap", "Someone lives at d7, and pecks at you."),
+    ("c12 w w o w 2", "done", "Someone lives at c9, and pecks at you."),
+    ("b7 s 4 o s", "done", pecked),  // Its tip is out again.
+    ("c7", "done", pecked),          // It's too loose to stay.
+    ("b7 s 2", "wrap", "There's no twig there to wrap."),
+    ("b7 s e 2 o", "wrap", "A blade can't bend on the crossing at c10."),
+  )
+  var colony = shared_nest()
+  colony.leave("ann")
+  _ = play(edit colony, "bo", "fetch start {begun}")
+  expect colony.join("ann")
+  expect_refusal(edit colony, "bo", line, why)
+  expect play(edit colony, "bo", "drop").ends_with("The blade flutters to the ground.")
 }
