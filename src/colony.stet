@@ -3,7 +3,7 @@
 import bytes { Bytes }
 import ./blade { Blade, Grass, Snag, Surroundings }
 import ./picture { View }
-import ./rings { Ring, is_closed, is_walled_in }
+import ./rings { Ring, is_closed, is_walled_in, share_of }
 import ./strand {
   Side, Stitch, Strand, StrandId, all_lie_on, has_distinct_ids, is_unbroken, numbers,
 }
@@ -119,6 +119,15 @@ pub type Colony {
   claim every pub method {
     every lodger in old @lodgers {
       @lodgers.has(lodger) or not is_walled_in(lodger.room, @weave.strands)
+    }
+  }
+
+  // **While I'm here, nobody with a smaller share than mine turns out my lodger by weaving.**
+  claim every pub method except [pull, blow] {
+    every lodger in old @lodgers {
+      @lodgers.has(lodger)
+        or (@weave.strands.get(old @weave.strands.size) is some(added)
+          and (old self).may_weave_in(lodger, added.weaver))
     }
   }
 
@@ -414,6 +423,16 @@ pub fn Colony.held(self, except: Name?) -> Set<Square> {
   }
 
   held
+}
+
+// The weaver is one of the room's builders, and none who's here has a larger share.
+spec fn Colony.may_weave_in(self, lodger: Lodger, weaver: Text) -> Bool {
+  lodger.builders.has(weaver) and every builder in lodger.builders {
+    if @is_here(builder) {
+      share_of(builder, lodger.room, @weave.strands)
+        <= share_of(weaver, lodger.room, @weave.strands)
+    }
+  }
 }
 
 // A lodger keeps out everyone but its room's builders, who may want to go on building.

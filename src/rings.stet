@@ -167,6 +167,12 @@ spec fn lines(strand: Strand, room: [Square]) -> Bool {
 // The strands that line a closed room.
 pub fn lining(room: [Square], weave: Weave) -> List<Strand> { strands_on(Set.of(rim(room)), weave) }
 
+// How many of the squares that line a closed room this weaver's strands lie on, on top or beneath.
+pub spec fn share_of(weaver: Str, room: [Square], strands: [Strand]) -> Int {
+  rim(room)
+    .count(square => any strand in strands { strand.weaver == weaver and strand.has(square) })
+}
+
 // The strands that lie on any of these squares, on top or beneath.
 fn strands_on(squares: Set<Square>, weave: Weave) -> List<Strand> {
   claim every strand: Strand {
