@@ -1,6 +1,7 @@
 # Notes
 
 ## Open questions
+- **Is a blade that's too loose to stay refused in a room where its bird may not weave?** The ticket refuses `done` there "after today's checks". Grip is taken not to be one of those, so the bird is pecked and keeps the blade, where elsewhere it would slide out. The lodger stays either way.
 - **May a dry blade renew a strand that's bent or wrapped?** The ticket on renewing lists no refusal for it, but dry grass would then take a bend or a wrap, against rule 6. So it's refused, after the ticket's five checks, and the blade doesn't snap. A dry blade can still renew a straight strand with loose ends.
 
 ## Rules that must always hold
@@ -23,6 +24,7 @@
 17. The data folder doesn't grow for as long as the server runs, and without `--data` nothing is written.
 18. Renewing changes only that strand's age and my beak. Nothing falls, every crossing keeps the same strand on top, and no lodger leaves.
 19. A green blade stays green for at least 20 minutes after I pluck it, and no wind blows less than 30 seconds after its warning could be sent.
+20. While I'm in the tree, nobody with a smaller share than mine turns out my lodger by weaving.
 
 ## Other rules
 - Decided by the owner: a grip of 2 is enough, which is one wrap or two changes between over and under.
@@ -44,7 +46,7 @@
 - The edge of the grid isn't a wall, and a wall between two closed spaces isn't thin.
 - A visitor also refuses a ring that its wind would widen without opening, and says that the lining would be stripped.
 - A visitor won't move in while a blade is in the room. A lodger stays until its room is opened, widened or woven into, however its walls age.
-- Only the birds whose strands lined a room when its lodger moved in can weave inside it.
+- A wrap on a twig beside a room adds nothing to a share, just as it doesn't line the room.
 - A name is 1 to 16 letters, in any case. A line is at most 512 bytes, with no control characters.
 - The tree holds 200 connections. One is closed after 30 minutes without a whole line, or if it has no name a minute after it arrives.
 - After a burst of 100 lines, a connection's lines are taken at 10 a second, whatever they hold. A bird that's 64 KB behind with its news misses some, and is told so.

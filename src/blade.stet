@@ -124,6 +124,7 @@ fn Surroundings.check_is_free(self, square: Square) {
 // Wraps the tail around a twig, or leaves it loose on an empty square.
 pub fn Blade.start(edit self, square: Square, around: Surroundings) {
   claim if around.now >= @dries_at { @tail == old @tail }
+  claim if succeeds { square.is_twig() or around.is_free(square) }
   claim if succeeds {
     every stitch in @stitches { around.is_free(stitch.square) }
   }

@@ -435,28 +435,45 @@ spec fn Colony.may_weave_in(self, lodger: Lodger, weaver: Text) -> Bool {
   }
 }
 
-// A lodger keeps out everyone but its room's builders, who may want to go on building.
-fn Colony.surroundings(self, name: Name) -> Surroundings {
+fn Colony.lets_in(self, lodger: Lodger, name: Name) -> Bool {
+  proved require @birds.has(name)
+  claim result == @may_weave_in(lodger, name)
+
+  here = lodger.builders.filter(builder => @is_here(builder))
+  mine = here.find(name) else return false
+  shares = rings.shares(here, lodger.room, @weave)
+  shares.all(share => share <= shares[mine])
+}
+
+// Whether a lodger lives at that square, and won't let this bird weave there.
+fn Colony.keeps_out(self, name: Name, square: Square) -> Bool {
+  proved require @birds.has(name)
+  claim result
+    == any lodger in @lodgers { lodger.room.has(square) and not @may_weave_in(lodger, name) }
+
+  @lodgers.any(lodger => lodger.room.has(square) and not @lets_in(lodger, name))
+}
+
+// Shares are slow to count, so this only looks for a home at the square that the blade is entering.
+fn Colony.surroundings(self, name: Name, entering: Square?) -> Surroundings {
+  proved require @birds.has(name)
   claim result.now == @now and identical(result.weave, @weave)
   claim every other_name, other in @birds {
     other_name == name or every stitch in other.stitches() { result.held.has(stitch.square) }
   }
 
-  claim every lodger in @lodgers {
-    lodger.builders.has(name) or every square in lodger.room { result.homes.has(square) }
-  }
+  claim if entering is some(square) { result.homes.has(square) == @keeps_out(name, square) }
 
   var homes = Set<Square>()
-  for lodger in @lodgers {
-    if not lodger.builders.has(name) { homes.extend(lodger.room) }
-  }
-
+  if entering is some(square) and @keeps_out(name, square) { homes.add(square) }
   Surroundings { weave: @weave, held: @held(except: name), homes, now: @now }
 }
 
 pub fn Colony.start(edit self, name: Name, square: Square) {
+  claim if succeeds { not (old self).keeps_out(name, square) }
+
   var blade = @blade_of(name)
-  blade.start(square, @surroundings(name))
+  blade.start(square, @surroundings(name, entering: square))
   @keep_blade(name, blade)
 }
 
@@ -467,6 +484,7 @@ pub fn Colony.thread(edit self, name: Name, direction: Direction?, side: Side?) 
   claim if succeeds {
     @beak(name) is some(blade)
       and blade.stitches.last() is some(mine)
+      and not (old self).keeps_out(name, mine.square)
       and every strand in @weave.strands {
         every theirs in strand.stitches {
           if theirs.square == mine.square {
@@ -479,7 +497,7 @@ pub fn Colony.thread(edit self, name: Name, direction: Direction?, side: Side?) 
 
   var blade = @blade_of(name)
   way = direction else @bird(name).facing else blade.straight_on()
-  blade.thread(way, side, @surroundings(name)) catch snag {
+  blade.thread(way, side, @surroundings(name, entering: blade.tip()?.next(way))) catch snag {
     if snag is :must_choose(_) { @bird_to_edit(name).facing = way }
     if snag is :snaps(_) {
       blade.snap()
@@ -503,7 +521,7 @@ pub data Release { strand: Strand, grip: Int, stays: Bool }
 
 pub fn Colony.wrap(edit self, name: Name, direction: Direction?) -> Release {
   var blade = @blade_of(name)
-  twig = blade.reach_twig(direction, @surroundings(name))
+  twig = blade.reach_twig(direction, @surroundings(name, entering: none))
   @release(name, blade, twig)
 }
 
@@ -515,13 +533,34 @@ pub fn Colony.let_go(edit self, name: Name) -> Release {
 
 fn Colony.release(edit self, name: Name, blade: Blade, tip: Twig?) -> Release {
   proved require blade.stitches.size > 0 and is_unbroken(blade.tail, blade.stitches, tip)
-  claim @leaves_others_alone(old self, name) and @beak(name) is none
+  proved require @birds.has(name)
+  claim @leaves_others_alone(old self, name)
   claim @now == old @now
-  claim @lodgers == (old @lodgers).filter(lodger => is_walled_in(lodger.room, @weave.strands))
-  claim result.strand == blade.into_strand(old @last_id + 1, name, tip)
-  claim result.stays == (grip_on(result.strand, old @weave.strands) >= 2)
-  claim @weave.strands
-    == if result.stays { old @weave.strands + [result.strand] } else { old @weave.strands }
+
+  // It's refused exactly if the blade lies in a room that this bird may not weave in.
+  claim succeeds == every lodger in old @lodgers {
+    (old self).may_weave_in(lodger, name)
+      or every stitch in blade.stitches { not lodger.room.has(stitch.square) }
+  }
+
+  claim every lodger in old @lodgers {
+    @lodgers.has(lodger) or (succeeds and result.stays and (old self).may_weave_in(lodger, name))
+  }
+
+  claim if fails { identical(self, old self) }
+  claim if succeeds {
+    @beak(name) is none
+      and @lodgers == (old @lodgers).filter(lodger => is_walled_in(lodger.room, @weave.strands))
+      and result.strand == blade.into_strand(old @last_id + 1, name, tip)
+      and result.stays == (grip_on(result.strand, old @weave.strands) >= 2)
+      and @weave.strands
+        == if result.stays { old @weave.strands + [result.strand] } else { old @weave.strands }
+  }
+
+  // It may have got in before a builder came back, or before the shares changed.
+  if blade.stitches.first_where(stitch => @keeps_out(name, stitch.square)) is some(stitch) {
+    fail Snag.home(stitch.square)
+  }
 
   @bird_to_edit(name).blade = none
   strand = blade.into_strand(@last_id + 1, name, tip)

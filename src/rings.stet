@@ -147,6 +147,8 @@ fn rim(room: [Square]) -> List<Square> {
       == (is_beside(square, room) and not room.has(square) and not square.is_twig())
   }
 
+  claim every square in result { result.count_of(square) == 1 }
+
   inside = Set.of(room)
   around = Set.of(room.flat_map(square => square.neighbors()))
   prove every part in room {
@@ -154,10 +156,9 @@ fn rim(room: [Square]) -> List<Square> {
   }
 
   prove every square: Square { around.has(square) == is_beside(square, room) }
-  around
-    .filter(square => not inside.has(square) and not square.is_twig())
-    .keys()
-    .sorted_by(square => (square.row, square.column))
+  squares = around.filter(square => not inside.has(square) and not square.is_twig()).keys()
+  prove every square in squares { squares.count_of(square) == 1 }
+  squares.sorted_by(square => (square.row, square.column))
 }
 
 spec fn lines(strand: Strand, room: [Square]) -> Bool {
@@ -169,8 +170,37 @@ pub fn lining(room: [Square], weave: Weave) -> List<Strand> { strands_on(Set.of(
 
 // How many of the squares that line a closed room this weaver's strands lie on, on top or beneath.
 pub spec fn share_of(weaver: Str, room: [Square], strands: [Strand]) -> Int {
-  rim(room)
-    .count(square => any strand in strands { strand.weaver == weaver and strand.has(square) })
+  rim(room).count(square => has_woven(weaver, square, strands))
+}
+
+pub fn shares(weavers: [Text], room: [Square], weave: Weave) -> List<Int> {
+  claim result.size == weavers.size
+  claim every at, weaver in weavers { result[at] == share_of(weaver, room, weave.strands) }
+
+  squares = rim(room)
+  liners = strands_on(Set.of(squares), weave)
+  var counts = List<Int>()
+  for at, weaver in weavers {
+    invariant counts.size == at
+    invariant every done in 0..at { counts[done] == share_of(weavers[done], room, weave.strands) }
+
+    proof count_same(
+      squares,
+      square => has_woven(weaver, square, liners),
+      square => has_woven(weaver, square, weave.strands),
+    )
+    counts.push(squares.count(square => has_woven(weaver, square, liners)))
+  }
+
+  counts
+}
+
+fn has_woven(weaver: Str, square: Square, strands: [Strand]) -> Bool {
+  claim result == any strand in strands {
+    strand.weaver == weaver and any stitch in strand.stitches { stitch.square == square }
+  }
+
+  strands.any(strand => strand.weaver == weaver and strand.has(square))
 }
 
 // The strands that lie on any of these squares, on top or beneath.

@@ -2,6 +2,7 @@
 import ./cloth { dawn }
 import ./help
 import ./nests { mat, play, woven }
+import ./rings
 
 fn first_nest() -> Colony {
   var colony = woven([nests.ring, nests.left_wall])
@@ -211,7 +212,7 @@ test "letting go is refused after the usual checks, at the blade's first square 
   (begun, line, why) = each(
     ("b7 s e", "wrap", pecked),
     ("d7 n", "wrap", "Someone lives at d7, and pecks at you."),
-    ("c12 w w o w 2", "done", "Someone lives at c9, and pecks at you."),
+    ("c12 w o w u w 2", "done", "Someone lives at c9, and pecks at you."),
     ("b7 s 4 o s", "done", pecked),  // Its tip is out again.
     ("c7", "done", pecked),          // It's too loose to stay.
     ("b7 s 2", "wrap", "There's no twig there to wrap."),
@@ -223,4 +224,66 @@ test "letting go is refused after the usual checks, at the blade's first square 
   expect colony.join("ann")
   expect_refusal(edit colony, "bo", line, why)
   expect play(edit colony, "bo", "drop").ends_with("The blade flutters to the ground.")
+}
+
+fn shares(colony: Colony) -> List<Int> {
+  rings.shares(["ann", "bo"], colony.lodgers[0].room, colony.weave)
+}
+
+fn gets_in(edit colony: Colony, name: Name) -> Bool {
+  reply = play(edit colony, name, "fetch start c7 drop")
+  expect reply.contains(pecked) != reply.contains("flutters")
+  not reply.contains(pecked)
+}
+
+test "a square counts once for each bird whose grass lies on it, on top or beneath" {
+  var colony = shared_nest()
+  expect shares(colony) == [12, 1]
+  for (name, line, bos_share) in [
+    ("ann", "fetch start k7 n 3 n o done", 1),  // over her own wall
+    ("bo", "fetch start b7 n done", 1),         // A wrap on the roof doesn't count.
+    ("bo", "fetch start k8 n 3 n u done", 2),
+  ] {
+    expect play(edit colony, Name(name), line).contains("holds")
+    expect shares(colony) == [12, bos_share]
+  }
+}
+
+test "a bird that lines the room after its lodger moved in neither gets in nor keeps a builder out" {
+  var colony = shared_nest()
+  colony.leave("ann")
+  expect colony.join("cy")
+  for twig in ["k7", "k8"] {
+    expect play(edit colony, "cy", "fetch start {twig} n 3 n o done").contains("holds")
+  }
+
+  expect gets_in(edit colony, "bo") and not gets_in(edit colony, "cy")
+}
+
+// Each weaves half of a ring, and binds the other's half.
+fn nest_of_halves() -> Colony {
+  var colony = woven(["fetch start b4 s 5 e 3 done"])
+  for (name, line) in [
+    ("bo", "fetch start b11 s 5 w 3 done"),
+    ("bo", nests.left_wall),
+    ("ann", "fetch start b12 s w o w s e u e s w o w s e u e done"),
+  ] {
+    expect play(edit colony, Name(name), line).contains("holds")
+  }
+
+  colony.drop_in(:finch, 0)
+  colony
+}
+
+test "equal shares don't block each other, and a share is counted as it is now" {
+  var colony = nest_of_halves()
+  expect shares(colony) == [6, 6] and gets_in(edit colony, "ann") and gets_in(edit colony, "bo")
+
+  _ = play(edit colony, "ann", "fetch start b8 s")
+  expect play(edit colony, "bo", "fetch start k7 n 3 n u done").contains("Strand 5 holds")
+  expect shares(colony) == [6, 7] and gets_in(edit colony, "bo")
+  expect_refusal(edit colony, "ann", "done", "Someone lives at c8, and pecks at you.")
+
+  _ = play(edit colony, "bo", "pull 5")
+  expect play(edit colony, "ann", "done").contains("Strand 6 holds") and colony.lodgers.is_empty()
 }
