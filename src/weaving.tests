@@ -173,6 +173,40 @@ test "a blade that's about to dry can still renew a ring, which then dries soone
   expect colony.weave.strands[0].dries_at == dawn + 20m
 }
 
+test "a neighbor's straw can't dry my green strand, though mine can" {
+  var colony = woven([
+    "fetch start b2 s 5 e n 4 wrap",
+    "fetch start b4 s 5 e n 4 wrap",
+    "fetch start e1 e o u o u e 11 done",
+  ])
+  _ = play(edit colony, "bo", "fetch straw")
+  expect play(edit colony, "bo", "renew 3").starts_with("That's ann's strand")
+  colony.leave("ann")
+  for (line, why) in [
+    ("renew 3 drop", "That blade would dry sooner than ann's strand 3."),
+    ("renew 1", "Dry grass is too brittle to bend or wrap as strand 1 does."),
+  ] {
+    expect_refusal(edit colony, "bo", line, why)
+  }
+
+  colony.set_time(dawn + 10s)
+  expect colony.join("ann")
+  expect play(edit colony, "ann", "fetch straw renew 3").ends_with("Strand 3 is renewed: dry.")
+  colony.leave("ann")
+  expect play(edit colony, "bo", "renew 3").ends_with("Strand 3 is renewed: dry.")
+}
+
+test "a neighbor's blade can't renew my strand if it was plucked before mine" {
+  var colony = woven([])
+  _ = play(edit colony, "bo", "fetch")
+  colony.set_time(dawn + each(1us, 10s, 20m - 1ms))
+  _ = play(edit colony, "ann", "fetch start b24 s 5 done")
+  colony.leave("ann")
+  expect_refusal(edit colony, "bo", "renew 1", "That blade would dry sooner than ann's strand 1.")
+  expect play(edit colony, "bo", "fetch renew 1")
+    .ends_with("Strand 1 is renewed: green for 20 min.")
+}
+
 // ## Weaving in a home
 
 const pecked = "Someone lives at c7, and pecks at you."
