@@ -605,6 +605,11 @@ pub fn Colony.renew(edit self, name: Name, id: StrandId?) -> Strand {
     if strand.weaver != name and (old self).is_here(strand.weaver) { @weave.strands.has(strand) }
   }
 
+  // **Nobody else's renewal makes my strand dry sooner.**
+  claim every at, was in old @weave.strands {
+    was.weaver == name or was.dries_at <= max(@weave.strands[at].dries_at, @now)
+  }
+
   // **Dry grass takes no bend or wrap.**
   claim every strand in @weave.strands {
     (old @weave.strands).has(strand) or @now < strand.dries_at or strand.suits_dry_grass()
