@@ -25,6 +25,7 @@
 18. Renewing changes only that strand's age and my beak. Nothing falls, every crossing keeps the same strand on top, and no lodger leaves.
 19. A green blade stays green for at least 20 minutes after I pluck it, and no wind blows less than 30 seconds after its warning could be sent.
 20. While I'm in the tree, nobody with a smaller share than mine turns out my lodger by weaving.
+21. Nobody else's renewal makes my strand dry sooner.
 
 ## Other rules
 - Decided by the owner: a grip of 2 is enough, which is one wrap or two changes between over and under.

@@ -95,6 +95,7 @@ pub type Refusal =
   | guarded_by(Text)
   | too_short_for(StrandId)
   | too_dry_for(StrandId)
+  | dries_sooner_than(weaver: Text, id: StrandId)
 
 pub type Colony {
   pub readonly now: MonotonicTime,    // the tree's own time, by which grass ages and winds are due
@@ -625,6 +626,7 @@ pub fn Colony.renew(edit self, name: Name, id: StrandId?) -> Strand {
           and (strand.weaver == name or not (old self).is_here(strand.weaver))
           and blade.squares_left() >= strand.stitches.size
           and (@now < blade.dries_at or strand.suits_dry_grass())
+          and (strand.weaver == name or strand.dries_at <= max(blade.dries_at, @now))
       })
 
   blade = @blade_of(name)
@@ -636,6 +638,10 @@ pub fn Colony.renew(edit self, name: Name, id: StrandId?) -> Strand {
   if blade.squares_left() < strand.stitches.size { fail Refusal.too_short_for(strand.id) }
   if blade.is_dry(@now) and not strand.is_straight_and_loose() {
     fail Refusal.too_dry_for(strand.id)
+  }
+
+  if strand.weaver != name and not strand.is_dry(@now) and blade.dries_at < strand.dries_at {
+    fail Refusal.dries_sooner_than(strand.weaver, strand.id)
   }
 
   proof is_listed_once(@weave, at)

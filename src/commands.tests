@@ -84,7 +84,10 @@ fn model_renewal(colony: Colony, name: Name, square: Square) -> List<Strand> {
   }
 
   (at, _) = top else return strands
-  Strand { weaver, tail, stitches, tip, .. } = strands[at]
+  Strand { weaver, dries_at, tail, stitches, tip, .. } = strands[at]
+  is_worse = blade.is_dry(colony.now) or blade.dries_at < dries_at
+  if weaver != name and colony.now < dries_at and is_worse { return strands }
+
   ways = Set.of(every_step(path_of(tail, stitches, tip)))
   needs_green = tail is not none or tip is not none or ways.size > 1
   if (weaver == name or not colony.birds.keys().any(bird => bird == weaver))

@@ -79,7 +79,8 @@ pub const commands = """
   it. Blades cross at right angles, and can't bend on a crossing.
   GRASS  It dries 20 minutes after it's plucked. Then it won't bend or wrap.
   A renewed strand lies as it did, and dries when its new blade would have. That
-  blade has to be long enough, and green if the strand is bent or wrapped.
+  blade has to be long enough, and green if the strand is bent or wrapped. It
+  mustn't dry sooner than another bird's green strand would.
   WIND   A breeze takes a strand with less than 3 grip, a gust 4, and a gale 5.
   They snap dry grass that runs over 10, 7 or 4 squares without a crossing.
   RINGS  Visitors want a closed room, with crossings in its walls. A thin spot is

@@ -83,6 +83,7 @@ pub fn explain_refusal(refusal: Refusal) -> Text {
     :guarded_by(weaver) => "That's {weaver}'s strand, and {weaver} is here to chase you off."
     :too_short_for(id) => "That blade is too short for strand {id}."
     :too_dry_for(id) => "Dry grass is too brittle to bend or wrap as strand {id} does."
+    :dries_sooner_than(weaver, id) => "That blade would dry sooner than {weaver}'s strand {id}."
   }
 }
 

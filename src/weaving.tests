@@ -163,11 +163,10 @@ test "dry grass can't renew a strand that has a bend, or a wrap at either end" {
   )
 }
 
-test "a blade that's about to dry can still renew a ring, which then dries sooner" {
-  var colony = woven([])
+test "a blade that's about to dry can still renew a ring that's just as old" {
+  var colony = woven([nests.ring])
   _ = play(edit colony, "bo", "fetch")
   colony.set_time(dawn + 20m - 1ms)
-  _ = play(edit colony, "ann", nests.ring)
   colony.leave("ann")
   expect play(edit colony, "bo", "renew 1").ends_with("Strand 1 is renewed: green for 1 min.")
   expect colony.weave.strands[0].dries_at == dawn + 20m

@@ -272,6 +272,13 @@ def keep_overnight(folder):
     assert_refused(f"{folder}/tree", "can't keep the tree")
 
 
+def renew_own_with_straw(bird):
+    """Returns how many of its strands took it."""
+    found = re.search(r"Still up: your strands? (.*)\.", bird.greeting)
+    numbers = found[1].split(", ") if found else []
+    return sum("is renewed: dry." in bird.ask(f"fetch straw renew {it}") for it in numbers)
+
+
 def renew_together(folder):
     """Every bird sends the longest line of renewals at once, and then the server is killed."""
     with running("--data", folder):
@@ -290,10 +297,16 @@ def renew_together(folder):
             assert all(reply.count("is renewed: green for 20 min.") == 36 for reply in replies)
             assert birds[0].ask("tree") == green
 
-            # Straw renews all the wefts but the three that start on a twig.
+            # Straw suits all the wefts but the three that start on a twig, if it's their weaver's.
             lines = [f"fetch straw renew {1 + at}" for at in range(MAX_BIRDS)]
-            renewed = sum("is renewed: dry." in reply for reply in pool.map(Bird.ask, birds, lines))
-        dry = birds[0].ask("tree")
+            refused = sum("would dry sooner" in reply for reply in pool.map(Bird.ask, birds, lines))
+            assert refused == 117 and birds[0].ask("tree") == green, refused
+            for bird in birds:
+                bird.quit()
+
+            weavers = [Bird(f"old{name}") for name in NAMES]
+            renewed = sum(pool.map(renew_own_with_straw, weavers))
+        dry = weavers[0].ask("tree")
         assert renewed == 117, renewed
         assert dry == re.sub(r"@-[-|]+|-", lambda it: "~" if it[0] == "-" else it[0], green)
 
