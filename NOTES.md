@@ -2,7 +2,6 @@
 
 ## Open questions
 - **Is a blade that's too loose to stay refused in a room where its bird may not weave?** The ticket refuses `done` there "after today's checks". Grip is taken not to be one of those, so the bird is pecked and keeps the blade, where elsewhere it would slide out. The lodger stays either way.
-- **May a dry blade renew a strand that's bent or wrapped?** The ticket on renewing lists no refusal for it, but dry grass would then take a bend or a wrap, against rule 6. So it's refused, after the ticket's five checks, and the blade doesn't snap. A dry blade can still renew a straight strand with loose ends.
 
 ## Rules that must always hold
 1. Every crossing has exactly one strand on top, and it's the one that the weaver chose.
@@ -33,6 +32,10 @@
 - Decided by the owner: each exact address has its own chatter allowance, in IPv6 too.
 - Decided by the owner: news of play isn't limited.
 - Decided by the owner: grass ages during the extra calm after a restart, so it may be dry for a wind that it would have been green for.
+- Decided by the owner: a dry blade may not renew a bent or wrapped strand. It doesn't snap when it's refused.
+- Decided by the owner: an empty ring is nobody's, so anyone's blade in it keeps visitors out.
+- Decided by the owner: a builder who may weave inside gets no preview before turning out a lodger that way.
+- Decided by the owner: the limits on connections stay, though one local address can fill the tree.
 - Decided by the owner, for now: names have no passwords, so anyone can take one that isn't in use.
 - Decided by the owner, for now: anyone may pull an absent bird's grass from the moment that its connection drops, with no grace period.
 - A line of steps stops at the first one that's refused, and keeps those before it. A line with a word that isn't understood does nothing.
@@ -53,6 +56,6 @@
 - After a burst of 100 lines, a connection's lines are taken at 10 a second, whatever they hold. A bird that's 64 KB behind with its news misses some, and is told so.
 - Chatter costs a piece even if no other bird is there to hear it. A `say` that's refused costs none, but is paced like any line.
 - A returning bird with no strands left is greeted as a stranger, even if it may still weave in some lodger's room.
-- While the disk is slow or stalled, replies and news wait for it. The server only gives up when a write fails.
+- While the disk is slow or stalled, replies and news wait for it. News that's already waiting when a line is taken comes before that line's reply. The server only gives up when a write fails.
 - A data folder with no file named `tree` starts a bare tree, whatever else it holds.
 - A server waits a second for another to let go of the folder, since one that was just killed may still hold it.
