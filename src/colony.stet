@@ -521,12 +521,16 @@ pub fn Colony.back(edit self, name: Name) {
 pub data Release { strand: Strand, grip: Int, stays: Bool }
 
 pub fn Colony.wrap(edit self, name: Name, direction: Direction?) -> Release {
+  claim if fails { identical(self, old self) }
+
   var blade = @blade_of(name)
   twig = blade.reach_twig(direction, @surroundings(name, entering: none))
   @release(name, blade, twig)
 }
 
 pub fn Colony.let_go(edit self, name: Name) -> Release {
+  claim if fails { identical(self, old self) }
+
   blade = @blade_of(name)
   blade.check_is_threaded()
   @release(name, blade, none)
