@@ -116,6 +116,26 @@ test "a neighbor who is shown a strand, or told of it, never sees it undone" {
   })
 }
 
+test "news that needs a later save doesn't go out with older news that's ready" {
+  with_server(() => {
+    _ = join("ann") + join("bob") + join("cy") + join("di")
+    set_disk_fault(:slow(1s))  // A save takes two syncs.
+
+    // Di's change is in the first save, bob's and cy's in the second, and ann's in the third. Bob's
+    // news of the last two piles up behind his reply.
+    for (bird, line) in [("di", nests.mat[0]), ("bob", nests.ring), ("cy", nests.right_wall)] {
+      _ = write_bytes(bird, "{line}\n", 1ms)
+    }
+
+    wait(2.5s)
+    _ = write_bytes("ann", "{nests.left_wall}\n", 1ms)
+    crash_on("bob", "", "ann weaves strand 4", is_power_cut: true)
+    set_disk_fault(:ok)
+    start([])
+    expect rejoin("ann") == "Still up: your strand 4.\n"
+  })
+}
+
 test "a renewal that I was told of isn't undone" {
   with_server(() => {
     _ = join("ann")
