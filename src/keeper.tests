@@ -90,6 +90,26 @@ test "a nest, its finch, a pull and the numbering outlast stops and crashes" {
   })
 }
 
+test "a builder with no strands left comes back as a stranger, and is still a builder" {
+  with_server(() => {
+    _ = join("ann") + join("bob")
+    for line in [nests.ring, nests.left_wall] { _ = send("ann", line) }
+    _ = send("bob", "fetch start b11 s 4 w o done")
+    expect send("ann", "sing finch").contains("settles in")
+    crash_on("bob", "pull 3", "You pull out strand 3.", is_power_cut: false)
+    start([])
+    greeting = rejoin("bob")
+    expect greeting.contains("fetch start b24\n") and not greeting.contains("at home")
+    expect send("bob", "fetch start b7 s").contains("Tip at c7")
+
+    _ = rejoin("ann")
+    expect send("bob", "done").contains("Someone lives at c7, and pecks at you.\n")
+    _ = send("ann", "quit")
+    reply = send("bob", "done")
+    expect reply.contains("Strand 4 holds") and reply.ends_with("finch at d7 flies away.\n")
+  })
+}
+
 test "a wind that I heard of isn't undone, and the lost strand's number isn't used again" {
   with_server(() => {
     _ = join("ann")
@@ -133,6 +153,18 @@ test "news that needs a later save doesn't go out with older news that's ready" 
     set_disk_fault(:ok)
     start([])
     expect rejoin("ann") == "Still up: your strand 4.\n"
+  })
+}
+
+test "a reply that's ready doesn't wait for the save that the next line's reply needs" {
+  with_server(() => {
+    _ = join("ann")
+    set_disk_fault(:slow(3s))  // A save takes two syncs.
+    expect send("ann", "who\n{nests.mat[0]}") == "In the tree: ann.\n"
+    wait(4.5s)
+    expect receive("ann") == ""
+    expect receive("ann").ends_with("You let go. Strand 1 holds, with grip 2.\n")
+    set_disk_fault(:ok)
   })
 }
 

@@ -79,6 +79,23 @@ test "a name may have 16 letters and a line 512 bytes, but no more" {
   })
 }
 
+test "a count or a square that's out of range is refused, and its whole line does nothing" {
+  with_server(() => {
+    join(["ann"])
+    expect send("ann", "fetch start b4 s 37") == "A count is from 1 to 36.\n"
+    expect send("ann", "drop") == "Your beak is empty, so `fetch` a blade.\n"
+    expect send("ann", "look u1") == "Name a square by row and column, from a1 to t36.\n"
+  })
+}
+
+test "a connection is closed if its name is too long even for a line" {
+  with_server(() => {
+    _ = receive("ann")
+    reply = write_bytes("ann", "{"a".repeat(513)}\n", 1s)
+    expect reply.bytes() == "That line is too long.\n" and reply.is_closed()
+  })
+}
+
 test "a connection has one minute to give a name" {
   with_server(() => {
     _ = receive("shy")
@@ -384,6 +401,20 @@ test "each wind is the one that was forecast, and comes on time after its warnin
 
 // ## Visitors
 
+test "a song with no visitor's name lists what each of them wants" {
+  with_server(() => {
+    join(["ann"])
+    expect send("ann", each("sing", "sing crow")) == """
+      Call one to the nearest ring, as in `sing finch`. They want:
+        finch    room 4-20, 4+ crossings, up to 8 thin spots, breeze-proof
+        lovebird room 8-16, 8+ crossings, up to 3 thin spots, gust-proof
+        hen      room 4-12, 16+ crossings, no thin spots, gale-proof, green
+        falcon   room 16-36, 16+ crossings, no thin spots, gust-proof, dry
+
+      """
+  })
+}
+
 test "a visitor says what's wrong, and moves in once that's mended" {
   with_server(() => {
     join(["ann", "bo"])
@@ -404,6 +435,20 @@ test "a visitor says what's wrong, and moves in once that's mended" {
     expect send("bo", "look").contains("   F   ")
     expect send("bo", "pull 2")
       .contains("It would turn out the red-headed finch at d7.\nTo go ahead")
+  })
+}
+
+test "a lodger joins in a song, and everyone hears when it's turned out" {
+  with_server(() => {
+    join(["ann", "bob"])
+    for line in [nests.ring, nests.left_wall, "sing finch"] { _ = send("ann", line) }
+    _ = receive("bob")
+    expect send("bob", "sing hen")
+      == "You sing, and the red-headed finch at d7 joins in. That ring is taken.\n"
+
+    news = "* Its home is disturbed, and the red-headed finch at d7 flies away.\n"
+    expect send("ann", "fetch start b8 s done").ends_with(news)
+    expect receive("bob") == news
   })
 }
 

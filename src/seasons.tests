@@ -1,4 +1,4 @@
-// Winds that come late, against the real main.
+// Warnings, and winds that come late, against the real main.
 import net
 import random
 import sim
@@ -44,6 +44,16 @@ fn weave_first_nest() {
 fn minutes_of_green() -> List<Int> {
   send("ann", "strands").lines().filter_map(line => {
     (try line.cut_text("green for ").1).trim_suffix(" min.").to_int()
+  })
+}
+
+test "a bird that joins after a warning isn't sent it, but can ask, and hears the wind" {
+  with_server(is_kept: false, () => {
+    _ = hear("ann", "is 30 seconds away.", 5m)
+    wait(10s)
+    heard = send("bob", "bob") + send("bob", "wind")
+    expect heard.contains("is 20 seconds away.") and not heard.contains("The leaves stir.")
+    expect not hear("bob", "sweeps through the thorns.", 20s).contains("The leaves stir.")
   })
 }
 

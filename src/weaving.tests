@@ -1,4 +1,4 @@
-// Renewing, and weaving in a home, by the lines that a player types and the replies that it's sent.
+// Weaving and renewing, by the lines that a player types and the replies that it's sent.
 import ./cloth { dawn }
 import ./help
 import ./nests { mat, play, woven }
@@ -16,6 +16,34 @@ fn expect_refusal(edit colony: Colony, name: Name, line: Str, why: Str) {
   before = copy colony
   expect play(edit colony, name, line).lines()[0] == why
   expect colony.has_same_tree(before) and colony.birds == before.birds
+}
+
+// ## Threading
+
+test "a step that the tree doesn't allow is refused with its reason" {
+  var colony = woven([])
+  for (line, answer) in [
+    ("fetch start d1 w", "That's beyond the tree."),
+    ("drop fetch start c10 n", "There's a twig at b10. You can `wrap` round it, but not pass it."),
+    ("drop fetch start d10 e s w n", "A blade can't cross itself, as it would at d10."),
+    ("drop fetch start c16 wrap", "Say which twig, as in `wrap up`."),
+    ("wrap up", "You wrap the tip round b16. Strand 1 holds, with grip 2."),
+    ("fetch start c16", "There's grass at c16. Start on a twig or an empty square."),
+    ("drop fetch start b4 done", "Thread the blade at least one square first."),
+  ] {
+    expect play(edit colony, "ann", line).lines().has(answer)
+  }
+}
+
+test "a blade whose support blows away falls when it's let go, and takes no number" {
+  var colony = woven([mat[0], mat[1], mat[2]])
+  expect play(edit colony, "ann", "fetch start d23 e o u o").ends_with("Tip at d26, grip 2.")
+  nests.blow(edit colony, each(:breeze, :gust, :gale))
+  expect colony.weave.strands.is_empty()
+  expect play(edit colony, "ann", "look").lines().last()
+    == "In your beak: 20 squares of green grass. Tip at d26, grip 0: too loose to let go."
+  expect play(edit colony, "ann", "done").contains("the blade slides out and falls")
+  expect play(edit colony, "ann", "fetch start b24 s done").contains("Strand 4 holds")
 }
 
 // ## Renewing
