@@ -22,7 +22,7 @@ pub type Colony {
   pub readonly weave: Weave = Weave(),
   pub readonly lodgers: List<Lodger> = [],
   pub readonly forecast: Forecast? = none,
-  warned_at: MonotonicTime? = none,  // by the clock, once its warning could be sent
+  countdown_began: MonotonicTime? = none,  // by the clock, for the wind that's forecast
   pub readonly last_id: StrandId = 0,
   news: List<News> = [],
 }
@@ -111,10 +111,14 @@ pub type Colony {
   claim every pub method except [expect_wind, blow] { @forecast == old @forecast }
   claim if @forecast is some(next) { @now <= next.due }
 
-  // **A wind is never due less than 30 seconds after its warning,** however late that is.
-  claim every pub method except [expect_wind, start_countdown] { @warned_at == old @warned_at }
-  claim if @warned_at is some(warning) { warning <= @clock }
-  claim if @forecast is some(next) { next.due - @now >= 30s - (@clock - (@warned_at else @clock)) }
+  // **A wind is never due less than 30 seconds after its countdown begins,** however late that is.
+  claim every pub method except [expect_wind, start_countdown] {
+    @countdown_began == old @countdown_began
+  }
+  claim if @countdown_began is some(began) { began <= @clock }
+  claim if @forecast is some(next) {
+    next.due - @now >= 30s - (@clock - (@countdown_began else @clock))
+  }
 
   // **Only a tug or a pull counts as a preview.**
   claim every pub method except [tug, pull] {

@@ -27,7 +27,7 @@ pub fn play(edit colony: Colony, name: Name, line: Str) -> Text {
 
 // Lets time pass, through the next wind's warning, until that wind is due.
 pub fn await_wind(edit colony: Colony) {
-  colony.set_time(colony.clock + colony.time_until_due())
+  colony.set_time(colony.clock + colony.time_until_warning_or_wind())
   colony.warn_of_wind()
   colony.start_countdown()
   colony.set_time(colony.clock + 30s)

@@ -17,9 +17,9 @@ fn send_winds() {
   // A tree that was kept may have its next wind already.
   if hub.change(colony => colony.forecast is none) { forecast_wind() }
   loop {
-    if not sleep_until_due() { return }
+    if not sleep_until_warning_or_wind() { return }
     isolate(warn)
-    if not sleep_until_due() { return }
+    if not sleep_until_warning_or_wind() { return }
     happen(colony => colony.blow())
     forecast_wind()
   }
@@ -36,9 +36,9 @@ fn warn() {
 }
 
 // Returns false if the server is stopping.
-fn sleep_until_due() -> Bool {
+fn sleep_until_warning_or_wind() -> Bool {
   loop {
-    left = hub.change(colony => colony.time_until_due())
+    left = hub.change(colony => colony.time_until_warning_or_wind())
     if left == 0s { return not tasks.is_canceled() }
     if tasks.sleep(left) is not :woke { return false }
   }

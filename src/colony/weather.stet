@@ -1,6 +1,16 @@
 // The tree's time, and the winds that it waits for.
+//
+// seasons.stet takes each wind through four steps:
+// 1. `expect_wind` forecasts it.
+// 2. `warn_of_wind` makes its warning, 30 seconds before it's due.
+// 3. `start_countdown` begins those 30 seconds, once the warning can be sent.
+// 4. `blow` ends them.
+//
+// A pause or a stalled disk can make a step late. So the tree's time stops when the warning is due,
+// until step 3, and again when the wind is due, until step 4.
 part of colony
 
+// `due` is by the tree's time.
 pub data Forecast { wind: Wind, due: MonotonicTime }
 
 pub fn Forecast.announcement(self, now: MonotonicTime) -> Text {
@@ -16,30 +26,30 @@ pub fn Colony.set_time(edit self, clock: MonotonicTime) {
   spec on_time = old @now + (clock - old @clock)
   claim @now
     == if @forecast is some(next) {
-      min(on_time, if @warned_at is none { next.due - 30s } else { next.due })
+      min(on_time, if @countdown_began is none { next.due - 30s } else { next.due })
     } else {
       on_time
     }
 
   passed = clock - @clock
-  @now += if @forecast is none { passed } else { min(passed, @time_until_due()) }
+  @now += if @forecast is none { passed } else { min(passed, @time_until_warning_or_wind()) }
   @clock = clock
 }
 
-// How long it is until the next wind's warning, or after that, until the wind itself.
-pub fn Colony.time_until_due(self) -> Duration {
+// How far the tree's time may run: to the warning, or once the countdown has begun, to the wind.
+pub fn Colony.time_until_warning_or_wind(self) -> Duration {
   calm = @next_wind().due - @now
-  if @warned_at is none { calm - warning_time } else { calm }
+  if @countdown_began is none { calm - warning_time } else { calm }
 }
 
 fn Colony.next_wind(self) -> Forecast { @forecast else panic("a wind is forecast before it comes") }
 
 pub fn Colony.expect_wind(edit self, wind: Wind, after: Duration) {
   require warning_time <= after <= MonotonicTime.distant_future() - @now
-  claim @warned_at is none
+  claim @countdown_began is none
 
   @forecast = Forecast { wind, due: @now + after }
-  @warned_at = none
+  @countdown_began = none
 }
 
 // The strands that the next wind would take, if nobody weaves, renews or pulls until then.
@@ -60,19 +70,19 @@ pub fn Colony.warn_of_wind(edit self) {
   @tell_weavers(@at_risk(), except: none, "Type `wind` to see why it would take")
 }
 
-// The warning is overdue until this is called, since it may have to wait for the disk.
+// This is apart from `warn_of_wind`, since the warning may have to wait for the disk.
 pub fn Colony.start_countdown(edit self) {
-  require @warned_at is none
-  claim @warned_at == @clock
+  require @countdown_began is none
+  claim @countdown_began == @clock
 
-  @warned_at = @clock
+  @countdown_began = @clock
 }
 
 pub fn Colony.blow(edit self) {
   require @forecast?.due == @now
 
-  // **No wind blows less than 30 seconds after its warning.**
-  claim @warned_at is some(warning) and @clock - warning >= 30s
+  // **No wind blows less than 30 seconds after its countdown began.**
+  claim @countdown_began is some(began) and @clock - began >= 30s
 
   // **The wind leaves just the sound work,** and takes just what was forecast, however late it is.
   claim old @forecast is some(next)
