@@ -29,7 +29,6 @@ pub type Snag =
   | twig(Square)
   | own_blade(Square)
   | neighbors_blade(Square)
-  | home(Square)
   | not_empty(Square)
   | must_choose(Square)
   | nothing_to_cross(Square)
@@ -107,26 +106,16 @@ table course_toward(direction: Direction) -> Course {
 // What a blade has to reckon with.
 pub data Surroundings {
   weave: read Weave,
-  held: Set<Square>,           // by the other birds' blades
-  homes: Set<Square> = Set(),  // whose lodgers won't let this bird in
+  held: Set<Square>,  // by the other birds' blades
   now: MonotonicTime,
-}
-
-spec fn Surroundings.is_free(self, square: Square) -> Bool {
-  not @held.has(square) and not @homes.has(square)
-}
-
-fn Surroundings.check_is_free(self, square: Square) {
-  if @held.has(square) { fail Snag.neighbors_blade(square) }
-  if @homes.has(square) { fail Snag.home(square) }
 }
 
 // Wraps the tail around a twig, or leaves it loose on an empty square.
 pub fn Blade.start(edit self, square: Square, around: Surroundings) {
   claim if around.now >= @dries_at { @tail == old @tail }
-  claim if succeeds { square.is_twig() or around.is_free(square) }
+  claim if succeeds { square.is_twig() or not around.held.has(square) }
   claim if succeeds {
-    every stitch in @stitches { around.is_free(stitch.square) }
+    every stitch in @stitches { not around.held.has(stitch.square) }
   }
 
   if @tip() is not none { fail Snag.already_started }
@@ -136,17 +125,44 @@ pub fn Blade.start(edit self, square: Square, around: Surroundings) {
     return
   }
 
-  around.check_is_free(square)
+  if around.held.has(square) { fail Snag.neighbors_blade(square) }
   if not around.weave.stitches_at(square).is_empty() { fail Snag.not_empty(square) }
   @stitches.push(Stitch { square, course: :across, height: 0 })  // The first step sets its course.
 }
 
+// The square that a blade's tip is about to enter, and the way there.
+pub data Aim { direction: Direction, square: Square }
+
+spec fn Blade.can_enter(self, aim: Aim, around: Surroundings) -> Bool {
+  @tip()?.next(aim.direction) == aim.square
+    and not aim.square.is_twig()
+    and @squares_left() > 0
+    and not around.held.has(aim.square)
+    and every stitch in @stitches { stitch.square != aim.square }
+}
+
+// Finds the next square for `thread`, if the blade can get there.
+pub fn Blade.aim(self, direction: Direction, around: Surroundings) -> Aim {
+  claim if succeeds { result.direction == direction and @can_enter(result, around) }
+
+  tip = @tip() else fail Snag.not_started
+  square = tip.next(direction) else fail Snag.edge
+  if square.is_twig() { fail Snag.twig(square) }
+  if @squares_left() <= 0 { fail Snag.used_up }
+  if @stitches.any(stitch => stitch.square == square) { fail Snag.own_blade(square) }
+  if around.held.has(square) { fail Snag.neighbors_blade(square) }
+  Aim { direction, square }
+}
+
 // Moves the tip one square. `side` has to be given exactly when there's a strand to cross.
-pub fn Blade.thread(edit self, direction: Direction, side: Side?, around: Surroundings) {
+pub fn Blade.thread(edit self, aim: Aim, side: Side?, around: Surroundings) {
+  proved require @can_enter(aim, around)
+
   // **The weaver chooses** which strand is on top.
   claim if succeeds {
     @stitches.last() is some(mine)
-      and around.is_free(mine.square)
+      and mine.square == aim.square
+      and not around.held.has(mine.square)
       and every theirs in around.weave.stitches_at(mine.square) {
         mine.crosses(theirs)
           and (side == :over) == (mine.height > theirs.height)
@@ -162,7 +178,7 @@ pub fn Blade.thread(edit self, direction: Direction, side: Side?, around: Surrou
 
   // **Dry grass never bends.**
   claim if succeeds and around.now >= @dries_at {
-    (old self).heading() is none or (old self).heading() == direction
+    (old self).heading() is none or (old self).heading() == aim.direction
   }
 
   claim if around.now >= @dries_at {
@@ -173,15 +189,8 @@ pub fn Blade.thread(edit self, direction: Direction, side: Side?, around: Surrou
     }
   }
 
-  tip = @tip() else fail Snag.not_started
-  square = tip.next(direction) else fail Snag.edge
-  if square.is_twig() { fail Snag.twig(square) }
-  if @squares_left() <= 0 { fail Snag.used_up }
-  if @stitches.any(stitch => stitch.square == square) { fail Snag.own_blade(square) }
-  around.check_is_free(square)
-
-  stitch = stitch_at(square, course_toward(direction), side, around.weave)
-  @turn(direction, around)
+  stitch = stitch_at(aim.square, course_toward(aim.direction), side, around.weave)
+  @turn(aim.direction, around)
   @stitches.push(stitch)
 }
 

@@ -130,6 +130,7 @@ pub type Colony {
 pub type Refusal =
   | no_blade
   | beak_is_full
+  | pecked_at(Square)
   | no_such_strand
   | guarded_by(Text)
   | too_short_for(StrandId)

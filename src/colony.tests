@@ -268,7 +268,7 @@ test "a lodger who moved in after a tug is shown too" {
 
 test "only its builders can weave in a home, and the lodger then leaves" {
   var colony = with_finch()
-  expect colony.begin("bo", "d7", []) fails Snag.home(_)
+  expect colony.begin("bo", "d7", []) fails Refusal.pecked_at(_)
 
   // Crossing its wall doesn't make a neighbor one of them.
   expect nests.play(edit colony, "bo", "fetch start b11 s w o done").contains("holds")

@@ -10,7 +10,7 @@ fn sample() -> Picture {
   around = Surroundings { weave: empty, held: Set(), now: dawn }
   blade.start(Square { row: 1, column: 8 }, around)
   for way in [Direction.down, :down, :right, :right, :up, :right] {
-    blade.thread(way, none, around)
+    blade.thread(blade.aim(way, around), none, around)
   }
 
   picture.add_blade(blade)

@@ -79,6 +79,7 @@ pub fn explain_refusal(refusal: Refusal) -> Text {
   match refusal {
     :no_blade => "Your beak is empty, so `fetch` a blade."
     :beak_is_full => "You're still weaving a blade. End it with `wrap`, `done` or `drop`."
+    :pecked_at(square) => "Someone lives at {square}, and pecks at you."
     :no_such_strand => "There's no such strand. `strands` lists those near you."
     :guarded_by(weaver) => "That's {weaver}'s strand, and {weaver} is here to chase you off."
     :too_short_for(id) => "That blade is too short for strand {id}."
@@ -96,7 +97,6 @@ fn explain_snag(snag: Snag) -> Text {
     :twig(square) => "There's a twig at {square}. You can `wrap` round it, but not pass it."
     :own_blade(square) => "A blade can't cross itself, as it would at {square}."
     :neighbors_blade(square) => "A neighbor is still weaving at {square}."
-    :home(square) => "Someone lives at {square}, and pecks at you."
     :not_empty(square) => "There's grass at {square}. Start on a twig or an empty square."
     :must_choose(square) => "A strand crosses your way at {square}. Go `over` or `under`?"
     :nothing_to_cross(square) => "There's nothing to cross at {square}."

@@ -269,6 +269,22 @@ test "a blade that got into the room while I was away goes no further once I'm b
   expect play(edit colony, "bo", "done").contains("Strand 4 holds") and colony.lodgers.is_empty()
 }
 
+test "a step into a home is pecked only if the blade could get there, and before it can snap" {
+  (begun, line, why) = each(
+    ("fetch start c7 s", "n", "A blade can't cross itself, as it would at c7."),
+    ("fetch start f8", "e", "A neighbor is still weaving at f9."),
+    ("fetch", "start f9", "A neighbor is still weaving at f9."),
+    ("fetch start b7", "s o", pecked),
+    ("fetch straw start d8 w", "n", pecked),
+  )
+  var colony = shared_nest()
+  colony.leave("ann")
+  _ = play(edit colony, "bo", begun)
+  expect colony.join("ann")
+  _ = play(edit colony, "ann", "fetch start f9")
+  expect_refusal(edit colony, "bo", line, why)
+}
+
 test "letting go is refused after the usual checks, at the blade's first square in the room" {
   (begun, line, why) = each(
     ("b7 s e", "wrap", pecked),

@@ -34,11 +34,19 @@ fn Colony.lets_in(self, lodger: Lodger, name: Name) -> Bool {
   shares.all(share => share <= shares[mine])
 }
 
-// Whether a lodger lives at that square, and won't let this bird weave there.
-fn Colony.keeps_out(self, name: Name, square: Square) -> Bool {
-  proved require @birds.has(name)
-  claim result
-    == any lodger in @lodgers { lodger.room.has(square) and not @may_weave_in(lodger, name) }
+// A lodger lives at that square, and won't let this bird weave there.
+spec fn Colony.keeps_out(self, name: Name, square: Square) -> Bool {
+  any lodger in @lodgers { lodger.room.has(square) and not @may_weave_in(lodger, name) }
+}
 
-  @lodgers.any(lodger => lodger.room.has(square) and not @lets_in(lodger, name))
+// Every peck comes from here. A bird is checked at the square where it starts a blade, at each one
+// that it threads, and at all of them again when it lets go.
+fn Colony.check_not_pecked(self, name: Name, square: Square) {
+  proved require @birds.has(name)
+  claim fails == @keeps_out(name, square)
+
+  // Shares are slow to count, so the room is tested first.
+  if @lodgers.any(lodger => lodger.room.has(square) and not @lets_in(lodger, name)) {
+    fail Refusal.pecked_at(square)
+  }
 }

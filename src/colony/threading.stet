@@ -34,26 +34,21 @@ fn Colony.keep_blade(edit self, name: Name, blade: Blade) {
   bird.view = bird.view.following(bird.perch)
 }
 
-// Shares are slow to count, so this only looks for a home at the square that the blade is entering.
-fn Colony.surroundings(self, name: Name, entering: Square?) -> Surroundings {
-  proved require @birds.has(name)
+fn Colony.surroundings(self, name: Name) -> Surroundings {
   claim result.now == @now and identical(result.weave, @weave)
   claim every other_name, other in @birds {
     other_name == name or every stitch in other.stitches() { result.held.has(stitch.square) }
   }
 
-  claim if entering is some(square) { result.homes.has(square) == @keeps_out(name, square) }
-
-  var homes = Set<Square>()
-  if entering is some(square) and @keeps_out(name, square) { homes.add(square) }
-  Surroundings { weave: @weave, held: @held(except: name), homes, now: @now }
+  Surroundings { weave: @weave, held: @held(except: name), now: @now }
 }
 
 pub fn Colony.start(edit self, name: Name, square: Square) {
   claim if succeeds { not (old self).keeps_out(name, square) }
 
   var blade = @blade_of(name)
-  blade.start(square, @surroundings(name, entering: square))
+  blade.start(square, @surroundings(name))
+  @check_not_pecked(name, square)
   @keep_blade(name, blade)
 }
 
@@ -77,7 +72,10 @@ pub fn Colony.thread(edit self, name: Name, direction: Direction?, side: Side?) 
 
   var blade = @blade_of(name)
   way = direction else @bird(name).facing else blade.straight_on()
-  blade.thread(way, side, @surroundings(name, entering: blade.tip()?.next(way))) catch snag {
+  around = @surroundings(name)
+  aim = blade.aim(way, around)
+  @check_not_pecked(name, aim.square)  // This comes first, so a pecked blade doesn't snap.
+  blade.thread(aim, side, around) catch snag {
     if snag is :must_choose(_) { @bird_to_edit(name).facing = way }
     if snag is :snaps(_) {
       blade.snap()
@@ -103,7 +101,7 @@ pub fn Colony.wrap(edit self, name: Name, direction: Direction?) -> Release {
   claim if fails { identical(self, old self) }
 
   var blade = @blade_of(name)
-  twig = blade.reach_twig(direction, @surroundings(name, entering: none))
+  twig = blade.reach_twig(direction, @surroundings(name))
   @release(name, blade, twig)
 }
 
@@ -142,9 +140,7 @@ fn Colony.release(edit self, name: Name, blade: Blade, tip: Twig?) -> Release {
   }
 
   // It may have got in before a builder came back, or before the shares changed.
-  if blade.stitches.first_where(stitch => @keeps_out(name, stitch.square)) is some(stitch) {
-    fail Snag.home(stitch.square)
-  }
+  for stitch in blade.stitches { @check_not_pecked(name, stitch.square) }
 
   @bird_to_edit(name).blade = none
   strand = blade.into_strand(@last_id + 1, name, tip)
