@@ -1,41 +1,15 @@
 // These tests stop, kill and start the real main, on a simulated disk.
 import tasks
 import server/scenarios {
-  checkpoint, close, day, kill, move_clock, power_loss, read_file_bytes, run_command, send_sigterm,
+  checkpoint, day, kill, move_clock, power_loss, read_file_bytes, run_command, send_sigterm,
   set_disk_fault, start, wait, write_bytes, write_bytes_until, write_file,
 }
-import ./main
 import ./nests
+import ./scenes { join, next_wind, receive, rejoin, send, with_server }
 
 with scenarios
 
 const second_server = "--listen 127.0.0.1:8091 --data nest"
-
-fn with_server(scenario: fn()) {
-  scenarios.run(main.main, settings: ["--listen", "127.0.0.1:8090", "--data", "nest"], scenario)
-}
-
-fn receive(bird: Str) -> Text { write_bytes(bird, "", 1s).bytes().utf8_lossy() }
-
-fn send(bird: Str, line: Str) -> Text { write_bytes(bird, "{line}\n", 1s).bytes().utf8_lossy() }
-
-// Returns what follows the welcome line.
-fn join(bird: Str) -> Text {
-  send(bird, bird).cut_text("Welcome to the thorn tree, {bird}.\n").1 else panic("not welcomed")
-}
-
-fn rejoin(bird: Str) -> Text {
-  close(bird)
-  join(bird)
-}
-
-// The next wind's name, and how far away it is.
-fn next_wind(bird: Str) -> (Text, Duration) {
-  outlook = send(bird, "wind").lines().first_where(line => line.contains("A strand will need"))
-    else panic("no forecast")
-  ["A", wind, "is", count, ..] = outlook.words().list() else panic("no forecast")
-  (wind, Duration.from_seconds(count.to_int() else panic("no time")))
-}
 
 // Sends a line, and ends the server the moment that the bird reads these words.
 fn crash_on(bird: Str, line: Str, words: Str, is_power_cut: Bool) {
@@ -48,7 +22,7 @@ fn crash_on(bird: Str, line: Str, words: Str, is_power_cut: Bool) {
 
 test "a nest, its finch, a pull and the numbering outlast stops and crashes" {
   is_power_cut = each(false, true)
-  with_server(() => {
+  with_server(has_data_folder: true, () => {
     _ = join("ann")
     for line in ["fetch start b4 s 6 e 6 n 5 wrap", nests.left_wall, nests.right_wall] {
       _ = send("ann", line)
@@ -91,7 +65,7 @@ test "a nest, its finch, a pull and the numbering outlast stops and crashes" {
 }
 
 test "a builder with no strands left comes back as a stranger, and is still a builder" {
-  with_server(() => {
+  with_server(has_data_folder: true, () => {
     _ = join("ann") + join("bob")
     for line in [nests.ring, nests.left_wall] { _ = send("ann", line) }
     _ = send("bob", "fetch start b11 s 4 w o done")
@@ -111,7 +85,7 @@ test "a builder with no strands left comes back as a stranger, and is still a bu
 }
 
 test "a wind that I heard of isn't undone, and the lost strand's number isn't used again" {
-  with_server(() => {
+  with_server(has_data_folder: true, () => {
     _ = join("ann")
     _ = send("ann", "fetch start b24 s 5 done")
     crash_on("ann", "", "sweeps through the thorns", is_power_cut: each(false, true))
@@ -123,7 +97,7 @@ test "a wind that I heard of isn't undone, and the lost strand's number isn't us
 }
 
 test "a neighbor who is shown a strand, or told of it, never sees it undone" {
-  with_server(() => {
+  with_server(has_data_folder: true, () => {
     _ = join("ann") + join("bob")
     _ = send("bob", nests.ring)
     set_disk_fault(:slow(1s))
@@ -137,7 +111,7 @@ test "a neighbor who is shown a strand, or told of it, never sees it undone" {
 }
 
 test "news that needs a later save doesn't go out with older news that's ready" {
-  with_server(() => {
+  with_server(has_data_folder: true, () => {
     _ = join("ann") + join("bob") + join("cy") + join("di")
     set_disk_fault(:slow(1s))  // A save takes two syncs.
 
@@ -157,7 +131,7 @@ test "news that needs a later save doesn't go out with older news that's ready" 
 }
 
 test "a reply that's ready doesn't wait for the save that the next line's reply needs" {
-  with_server(() => {
+  with_server(has_data_folder: true, () => {
     _ = join("ann")
     set_disk_fault(:slow(3s))  // A save takes two syncs.
     expect send("ann", "who\n{nests.mat[0]}") == "In the tree: ann.\n"
@@ -169,7 +143,7 @@ test "a reply that's ready doesn't wait for the save that the next line's reply 
 }
 
 test "a renewal that I was told of isn't undone" {
-  with_server(() => {
+  with_server(has_data_folder: true, () => {
     _ = join("ann")
     for line in [nests.ring, nests.left_wall, "sing finch"] { _ = send("ann", line) }
     wait(130s)
@@ -185,7 +159,7 @@ test "a renewal that I was told of isn't undone" {
 }
 
 test "a neighbor who is shown a renewal never sees it undone" {
-  with_server(() => {
+  with_server(has_data_folder: true, () => {
     _ = join("ann") + join("bob")
     for line in nests.mat { _ = send("ann", line) }
     _ = send("bob", "look d25")
@@ -200,7 +174,7 @@ test "a neighbor who is shown a renewal never sees it undone" {
 }
 
 test "a change that can't be kept stops the server, and nobody hears of it" {
-  with_server(() => {
+  with_server(has_data_folder: true, () => {
     _ = join("ann") + join("bob")
     _ = send("bob", nests.ring)
     _ = receive("ann")
@@ -218,7 +192,7 @@ test "a change that can't be kept stops the server, and nobody hears of it" {
 
 test "whatever fails while several birds play, what they were told stands, and a pull is whole" {
   set_time_limit(120s)
-  with_server(() => {
+  with_server(has_data_folder: true, () => {
     _ = join("ann") + join("bob") + join("cy")
     for line in [nests.ring, nests.left_wall, "sing finch", "tug 1"] { _ = send("ann", line) }
     for line in [
@@ -251,7 +225,7 @@ test "whatever fails while several birds play, what they were told stands, and a
 // ## Time
 
 test "a day spent stopped doesn't dry my grass, whatever the clock does" {
-  with_server(() => {
+  with_server(has_data_folder: true, () => {
     _ = join("ann")
     _ = send("ann", "fetch start b4 s 5 e 6 n 4 wrap")
     if each(true, false) {
@@ -271,7 +245,7 @@ test "a day spent stopped doesn't dry my grass, whatever the clock does" {
 }
 
 test "a wind that was near comes 3 minutes after the start, with its warning" {
-  with_server(() => {
+  with_server(has_data_folder: true, () => {
     _ = join("ann")
     (wind, calm) = next_wind("ann")
     wait(calm - 20s)
@@ -302,7 +276,7 @@ fn await_calm(bird: Str, at_least: Duration) -> (Text, Duration) {
 }
 
 test "a wind that was far off is still as far, or up to 30 seconds more after a crash" {
-  with_server(() => {
+  with_server(has_data_folder: true, () => {
     _ = join("ann")
     (wind, calm) = await_calm("ann", 250s)
     wait(each(4s, 39s, 45s))
@@ -319,7 +293,7 @@ test "a wind that was far off is still as far, or up to 30 seconds more after a 
 }
 
 test "the first visitor drops in 2 minutes after the start" {
-  with_server(() => {
+  with_server(has_data_folder: true, () => {
     _ = join("ann")
     _ = send("ann", nests.ring)
     wait(100s)
@@ -341,7 +315,7 @@ fn expect_refusal(arguments: Str, why: Str) {
 }
 
 test "a second server on the folder is refused, and the first plays on" {
-  with_server(() => {
+  with_server(has_data_folder: true, () => {
     _ = join("bob")
     expect_refusal(second_server, "another server is using the folder")
     expect send("bob", nests.ring).contains("Strand 1 holds")
@@ -351,7 +325,7 @@ test "a second server on the folder is refused, and the first plays on" {
 }
 
 test "a damaged tree is refused each time, and left as it is" {
-  with_server(() => {
+  with_server(has_data_folder: true, () => {
     _ = join("ann")
     _ = send("ann", nests.ring)
     send_sigterm()
@@ -364,7 +338,7 @@ test "a damaged tree is refused each time, and left as it is" {
 }
 
 test "an ordinary file can't be the folder" {
-  with_server(() => {
+  with_server(has_data_folder: true, () => {
     write_file("notes", "mine")
     expect_refusal("--listen 127.0.0.1:8091 --data notes", "notes")
     expect scenarios.read_file("notes") == "mine"
@@ -372,7 +346,7 @@ test "an ordinary file can't be the folder" {
 }
 
 test "a folder that can't be written is refused" {
-  with_server(() => {
+  with_server(has_data_folder: true, () => {
     send_sigterm()
     set_disk_fault(each(:full, :error))
     expect_refusal(second_server, "can't keep the tree")
@@ -381,7 +355,7 @@ test "a folder that can't be written is refused" {
 
 test "whatever fails as a server starts or stops, the next one has the tree" {
   set_time_limit(120s)
-  with_server(() => {
+  with_server(has_data_folder: true, () => {
     _ = join("ann")
     _ = send("ann", nests.ring)
     simulate(() => start([]))

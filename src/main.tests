@@ -2,32 +2,15 @@
 import tasks
 import server/scenarios { checkpoint, close, send_sigterm, wait, write_bytes }
 import ./nests
+import ./scenes { join_all, next_wind, receive, send, with_server }
 
 with scenarios
-
-fn with_server(scenario: fn()) {
-  scenarios.run(main, settings: ["--listen", "127.0.0.1:8090"], scenario)
-}
-
-// Returns what has arrived on a bird's connection, or arrives within a second.
-fn receive(bird: Str) -> Text { write_bytes(bird, "", 1s).bytes().utf8_lossy() }
-
-fn send(bird: Str, line: Str) -> Text { write_bytes(bird, "{line}\n", 1s).bytes().utf8_lossy() }
-
-// Each bird's connection has the bird's name.
-fn join(birds: [Str]) {
-  for bird in birds {
-    expect send(bird, bird).contains("Welcome to the thorn tree, {bird}.")
-  }
-
-  for bird in birds { _ = receive(bird) }
-}
 
 // ## Connections
 
 test "birds hear each other arrive, talk and leave" {
   with_server(() => {
-    join(["ann"])
+    join_all(["ann"])
     _ = send("bo", "Bo\r")
     expect receive("ann") == "* bo lands in the tree.\n"
     expect send("bo", "who") == "In the tree: ann, bo.\n"
@@ -42,7 +25,7 @@ test "birds hear each other arrive, talk and leave" {
 
 test "a name is only letters, and is free again once its connection drops" {
   with_server(() => {
-    join(["ann"])
+    join_all(["ann"])
     expect send("other", "* ann").ends_with("A name is 1 to 16 letters. What's your name?\n")
     expect send("other", "ann") == "ann is here already. What's your name?\n"
     close("ann")
@@ -60,7 +43,7 @@ test "of several birds who ask for a name at once, one gets it" {
 
 test "a bad line is refused, reaches nobody else, and doesn't end the game" {
   with_server(() => {
-    join(["ann", "bo"])
+    join_all(["ann", "bo"])
     expect send("ann", "say \u{1b}[2J") == "Send plain text, with no control characters.\n"
     expect send("ann", "say {"a".repeat(600)}") == "That line is too long.\n"
     expect send("ann", "dance").starts_with("I don't understand")
@@ -81,7 +64,7 @@ test "a name may have 16 letters and a line 512 bytes, but no more" {
 
 test "a count or a square that's out of range is refused, and its whole line does nothing" {
   with_server(() => {
-    join(["ann"])
+    join_all(["ann"])
     expect send("ann", "fetch start b4 s 37") == "A count is from 1 to 36.\n"
     expect send("ann", "drop") == "Your beak is empty, so `fetch` a blade.\n"
     expect send("ann", "look u1") == "Name a square by row and column, from a1 to t36.\n"
@@ -139,7 +122,7 @@ test "only a name, and then only a whole line, keeps a connection's place" {
 
 test "a bird that sends a line within each 30 minutes stays" {
   with_server(() => {
-    join(["ann"])
+    join_all(["ann"])
     for _ in 0..3 {
       wait(29m)
       _ = send("ann", "")
@@ -158,7 +141,7 @@ test "a web page can't post its way into the tree" {
 
 test "a flood of lines is paced, and all of it is answered" {
   with_server(() => {
-    join(["ann"])
+    join_all(["ann"])
     early = send("ann", "who\n".repeat(150)).count("In the tree")
     wait(10s)
     expect 100 <= early < 120 and early + receive("ann").count("In the tree") == 150
@@ -167,7 +150,7 @@ test "a flood of lines is paced, and all of it is answered" {
 
 test "a flood of names that are taken is paced too" {
   with_server(() => {
-    join(["ann"])
+    join_all(["ann"])
     expect send("other", "ann\n".repeat(150)).count("is here already") < 120
   })
 }
@@ -183,7 +166,7 @@ test "lines of every kind are paced alike, with a name or without" {
     (true, "a".repeat(513)),
   )
   with_server(() => {
-    join(["ann"])
+    join_all(["ann"])
     _ = if has_name { send("bo", "bo") } else { receive("bo") }
     wait(1s)
 
@@ -196,7 +179,7 @@ test "lines of every kind are paced alike, with a name or without" {
 
 test "a blade dries in an idle bird's beak, and then the bird dozes off" {
   with_server(() => {
-    join(["ann"])
+    join_all(["ann"])
     expect send("ann", "fetch").contains("squares of green grass")
     wait(21m)
     _ = receive("ann")
@@ -208,7 +191,7 @@ test "a blade dries in an idle bird's beak, and then the bird dozes off" {
 
 test "a shutdown says goodbye, and doesn't wait for an idle bird" {
   with_server(() => {
-    join(["ann"])
+    join_all(["ann"])
     since = checkpoint()
     send_sigterm()
     expect since.exit_codes() == [0]
@@ -219,7 +202,7 @@ test "a shutdown says goodbye, and doesn't wait for an idle bird" {
 
 test "a client that keeps reconnecting can't drown out the game" {
   with_server(() => {
-    join(["ann"])
+    join_all(["ann"])
     began = checkpoint()
     var heard = 0
     for _ in 0..10 {
@@ -234,7 +217,7 @@ test "a client that keeps reconnecting can't drown out the game" {
 
 test "a bird that comes back is told what's still up, and starts there" {
   with_server(() => {
-    join(["ann"])
+    join_all(["ann"])
     _ = send("ann", "fetch start b24 s 5 done\nquit")
     expect send("again", "ann")
       .ends_with("Welcome to the thorn tree, ann.\nStill up: your strand 1.\n")
@@ -244,7 +227,7 @@ test "a bird that comes back is told what's still up, and starts there" {
 
 test "without --data, a restart clears the tree and nothing is written" {
   with_server(() => {
-    join(["ann"])
+    join_all(["ann"])
     _ = send("ann", "fetch start b24 s 5 done")
     wait(1m)
     scenarios.start([])
@@ -258,7 +241,7 @@ test "without --data, a restart clears the tree and nothing is written" {
 
 test "a ring stays up, and a neighbor sees it" {
   with_server(() => {
-    join(["ann", "bo"])
+    join_all(["ann", "bo"])
     expect send("ann", "fetch start b4")
       .ends_with("24 squares of green grass. Tip at b4, grip 2.\n")
     expect send("ann", "down 5 right 6 up 4 wrap")
@@ -272,7 +255,7 @@ test "a ring stays up, and a neighbor sees it" {
 
 test "a line stops at a crossing to ask, and keeps the steps before it" {
   with_server(() => {
-    join(["ann"])
+    join_all(["ann"])
     _ = send("ann", "fetch start b4 down 5 done")
     expect send("ann", "fetch start d1 right 5 done").ends_with("""
       A strand crosses your way at d4. Go `over` or `under`?
@@ -296,7 +279,7 @@ test "straw is drawn as dry, and snaps at a bend" {
 test "of several birds who reach for one square at once, one gets it" {
   with_server(() => {
     birds: List<Text> = ["ann", "bo", "cy"]
-    join(birds)
+    join_all(birds)
     replies = simulate(only: [], () => tasks.map(birds, bird => send(bird, "fetch start b4 down")))
     expect replies.count(reply => reply.contains("A neighbor is still weaving at c4.")) == 2
   })
@@ -304,7 +287,7 @@ test "of several birds who reach for one square at once, one gets it" {
 
 test "`renew` needs a strand, or its whole line does nothing" {
   with_server(() => {
-    join(["ann"])
+    join_all(["ann"])
     expect send("ann", "fetch renew")
       == "Name one strand, by its number or by a square that it's on top of.\n"
     expect send("ann", "drop") == "Your beak is empty, so `fetch` a blade.\n"
@@ -315,7 +298,7 @@ test "`renew` needs a strand, or its whole line does nothing" {
 
 // Ann's strands 1 to 3 hang from a twig, and bo's strand 4 is held only by them.
 fn weave_together() {
-  join(["ann", "bo"])
+  join_all(["ann", "bo"])
   _ = send("ann", "fetch start b3 s 3 done fetch start b4 s 3 done fetch start b5 s 3 done")
   expect send("bo", "fetch start d2 e o u o done").contains("Strand 4 holds, with grip 2.")
   expect receive("ann") == "* bo weaves strand 4 through your strands 1, 2, 3.\n"
@@ -379,11 +362,9 @@ test "within five minutes a wind is announced, and takes what was forecast" {
 
 test "each wind is the one that was forecast, and comes on time after its warning" {
   with_server(() => {
-    join(["ann"])
+    join_all(["ann"])
     for _ in 0..12 {
-      outlook = send("ann", "wind")
-      ["A", wind, "is", count, ..] = outlook.words().list() else panic("no forecast")
-      calm = Duration.from_seconds(count.to_int() else panic("no time"))
+      (wind, calm) = next_wind("ann")
       expect 3m - 10s <= calm <= 5m
 
       // Each `send` and `receive` takes up to a second too.
@@ -403,7 +384,7 @@ test "each wind is the one that was forecast, and comes on time after its warnin
 
 test "a song with no visitor's name lists what each of them wants" {
   with_server(() => {
-    join(["ann"])
+    join_all(["ann"])
     expect send("ann", each("sing", "sing crow")) == """
       Call one to the nearest ring, as in `sing finch`. They want:
         finch    room 4-20, 4+ crossings, up to 8 thin spots, breeze-proof
@@ -417,7 +398,7 @@ test "a song with no visitor's name lists what each of them wants" {
 
 test "a visitor says what's wrong, and moves in once that's mended" {
   with_server(() => {
-    join(["ann", "bo"])
+    join_all(["ann", "bo"])
     expect send("ann", "sing finch").starts_with("You sing, but there's no ring in view.")
     _ = send("ann", nests.ring)
     expect send("ann", "sing finch") == """
@@ -440,7 +421,7 @@ test "a visitor says what's wrong, and moves in once that's mended" {
 
 test "a lodger joins in a song, and everyone hears when it's turned out" {
   with_server(() => {
-    join(["ann", "bob"])
+    join_all(["ann", "bob"])
     for line in [nests.ring, nests.left_wall, "sing finch"] { _ = send("ann", line) }
     _ = receive("bob")
     expect send("bob", "sing hen")
@@ -454,7 +435,7 @@ test "a lodger joins in a song, and everyone hears when it's turned out" {
 
 test "of two visitors who are called to one ring at once, one moves in" {
   with_server(() => {
-    join(["ann", "bo"])
+    join_all(["ann", "bo"])
     for line in [nests.ring, nests.left_wall, nests.right_wall] { _ = send("ann", line) }
     (first, second) = simulate(
       only: [],
@@ -466,7 +447,7 @@ test "of two visitors who are called to one ring at once, one moves in" {
 
 test "a visitor drops in unasked" {
   with_server(() => {
-    join(["ann"])
+    join_all(["ann"])
     _ = send("ann", nests.ring)
     wait(2m)
     expect receive("ann").contains("tugs at the ring round d7, and flies off.\n*   \"")

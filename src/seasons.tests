@@ -1,34 +1,10 @@
 // Warnings, and winds that come late, against the real main.
-import net
 import random
-import sim
-import server/scenarios {
-  close, kill, main_host, set_disk_fault, start, wait, write_bytes, write_bytes_until,
-}
-import ./main
+import server/scenarios { kill, main_host, set_disk_fault, start, wait, write_bytes }
 import ./nests
+import ./scenes { Client, hear, join, next_wind, rejoin, repeated, send, with_server }
 
 with scenarios
-
-// Ann is in the tree from the start.
-fn with_server(is_kept: Bool, scenario: fn()) {
-  var settings: List<Text> = ["--listen", "127.0.0.1:8090"]
-  if is_kept { settings += ["--data", "nest"] }
-  scenarios.run(main.main, settings: settings, () => {
-    sim.set_max_delay(0s)  // These tests count the seconds.
-    expect send("ann", "ann").contains("Welcome")
-    scenario()
-  })
-}
-
-fn send(bird: Str, line: Str) -> Text { write_bytes(bird, "{line}\n", 1s).bytes().utf8_lossy() }
-
-// Returns all that the bird is sent, up to these words.
-fn hear(bird: Str, words: Str, timeout: Duration) -> Text {
-  heard = write_bytes_until(bird, "", timeout, got => got.bytes().contains(words)).bytes()
-  expect heard.utf8_lossy().contains(words)
-  heard.utf8_lossy()
-}
 
 fn pause(time: Duration) {
   main_host().pause(time)
@@ -48,10 +24,11 @@ fn minutes_of_green() -> List<Int> {
 }
 
 test "a bird that joins after a warning isn't sent it, but can ask, and hears the wind" {
-  with_server(is_kept: false, () => {
+  with_server(has_data_folder: false, is_punctual: true, () => {
+    _ = join("ann")
     _ = hear("ann", "is 30 seconds away.", 5m)
     wait(10s)
-    heard = send("bob", "bob") + send("bob", "wind")
+    heard = join("bob") + send("bob", "wind")
     expect heard.contains("is 20 seconds away.") and not heard.contains("The leaves stir.")
     expect not hear("bob", "sweeps through the thorns.", 20s).contains("The leaves stir.")
   })
@@ -60,7 +37,8 @@ test "a bird that joins after a warning isn't sent it, but can ask, and hears th
 // ## Pauses
 
 test "a late warning gives 30 seconds, and grass that's plucked in them stays green" {
-  with_server(is_kept: each(false, true), () => {
+  with_server(has_data_folder: each(false, true), is_punctual: true, () => {
+    _ = join("ann")
     weave_first_nest()
     pause(25m)
     _ = hear("ann", "is 30 seconds away.", 1s)
@@ -78,7 +56,8 @@ test "a late warning gives 30 seconds, and grass that's plucked in them stays gr
 }
 
 test "the time that a wind was overdue is never made up, even by a restart" {
-  with_server(is_kept: true, () => {
+  with_server(has_data_folder: true, is_punctual: true, () => {
+    _ = join("ann")
     weave_first_nest()
     pause(25m)
     _ = hear("ann", "Everything holds.", 31s)
@@ -86,14 +65,14 @@ test "the time that a wind was overdue is never made up, even by a restart" {
 
     kill()
     start([])
-    close("ann")
-    expect send("ann", "ann").ends_with("The red-headed finch at d7 is still at home.\n")
+    expect rejoin("ann").ends_with("The red-headed finch at d7 is still at home.\n")
     expect minutes_of_green().count(minutes => minutes >= 15) == 2
   })
 }
 
 test "a pause after the warning earns no second one, and doesn't dry my grass" {
-  with_server(is_kept: each(false, true), () => {
+  with_server(has_data_folder: each(false, true), is_punctual: true, () => {
+    _ = join("ann")
     weave_first_nest()
     _ = hear("ann", "is 30 seconds away.", 5m)
     wait(10s)
@@ -105,11 +84,6 @@ test "a pause after the warning earns no second one, and doesn't dry my grass" {
 
 // ## Stalls
 
-fn time_until_wind() -> Duration {
-  outlook = send("ann", "wind").cut_text(" seconds away. A strand will need").0
-  Duration.from_seconds(outlook.words().last()?.to_int() else panic("no forecast"))
-}
-
 // The next save, which begins within the 10 seconds that this waits, takes this long. The server's
 // timers run meanwhile, which they don't under the fault `:stalled`.
 fn stall_next_save(time: Duration) {
@@ -119,9 +93,11 @@ fn stall_next_save(time: Duration) {
 }
 
 test "a warning that waits for the disk gives 30 seconds from when it's sent" {
-  with_server(is_kept: true, () => {
+  with_server(has_data_folder: true, is_punctual: true, () => {
+    _ = join("ann")
     _ = send("ann", "fetch start b24 s 5 done")
-    wait(time_until_wind() - 70s)
+    (_, calm) = next_wind("ann")
+    wait(calm - 70s)
     stall_next_save(80s)
     wait(40s)
     expect write_bytes("ann", "strands\n", 29s).bytes().is_empty()
@@ -135,7 +111,8 @@ test "a warning that waits for the disk gives 30 seconds from when it's sent" {
 }
 
 test "a stall after the warning earns no second one, and doesn't put the wind off" {
-  with_server(is_kept: true, () => {
+  with_server(has_data_folder: true, is_punctual: true, () => {
+    _ = join("ann")
     _ = send("ann", "fetch start b24 s 5 done")
     _ = hear("ann", "is 30 seconds away.", 5m)
     stall_next_save(80s)
@@ -144,23 +121,26 @@ test "a stall after the warning earns no second one, and doesn't put the wind of
 }
 
 test "a stop while a warning waits for the disk takes nothing" {
-  with_server(is_kept: true, () => {
+  with_server(has_data_folder: true, is_punctual: true, () => {
+    _ = join("ann")
     _ = send("ann", "fetch start b24 s 5 done")
-    wait(time_until_wind() - 70s)
+    (_, calm) = next_wind("ann")
+    wait(calm - 70s)
     stall_next_save(80s)
     wait(65s)
     start([])
-    close("ann")
-    expect send("ann", "ann").ends_with("Still up: your strand 1.\n")
+    expect rejoin("ann").ends_with("Still up: your strand 1.\n")
   })
 }
 
 test "a bird that's slow to read doesn't delay a wind" {
-  with_server(is_kept: each(false, true), () => {
-    bob = net.connect(net.any_host("127.0.0.1"), 8090)
-    expect Net.write(bob, "bob\n") is :sent
-    wait(time_until_wind() - 35s)
-    expect Net.write(bob, "help\n".repeat(90)) is :sent  // The replies fill his socket.
+  with_server(has_data_folder: each(false, true), is_punctual: true, () => {
+    _ = join("ann")
+    bob = Client()
+    bob.write("bob")
+    (_, calm) = next_wind("ann")
+    wait(calm - 35s)
+    bob.write(repeated("help", 90))  // The replies fill his socket.
     _ = hear("ann", "is 30 seconds away.", 5s)
     _ = hear("ann", "Everything holds.", 30s)
     expect send("ann", "who") == "In the tree: ann, bob.\n"
@@ -170,18 +150,16 @@ test "a bird that's slow to read doesn't delay a wind" {
 // ## Any mix of them
 
 // A bird that keeps changing the tree, and notes the second at which it hears of each wind.
-type Watcher { socket: net.Conn, chore: Text, warnings: List<Int> = [], winds: List<Int> = [] }
+type Watcher { client: Client, chore: Text, warnings: List<Int> = [], winds: List<Int> = [] }
 
 fn Watcher.new(name: Str, twig: Str, square: Str) -> Watcher {
-  socket = net.connect(net.any_host("127.0.0.1"), 8090)
-  expect Net.write(socket, "{name}\n") is :sent
-  Watcher { socket, chore: "fetch start {twig} s done\nsay hi\npull {square}\n" }
+  client = Client()
+  client.write(name)
+  Watcher { client, chore: "fetch start {twig} s done\nsay hi\npull {square}" }
 }
 
 fn Watcher.listen(edit self, second: Int) {
-  var bytes = List<u8>()
-  while Net.read_some(@socket, edit bytes, 4096) is :ok(size) and size > 0 {}
-  heard = bytes.utf8_lossy()
+  heard = @client.receive()
   expect heard.count("The leaves stir.") == heard.count("is 30 seconds away.")
   @warnings.grow_by(heard.count("The leaves stir."), second)
   @winds.grow_by(heard.count("sweeps through the thorns."), second)
@@ -190,7 +168,8 @@ fn Watcher.listen(edit self, second: Int) {
 test "however the server and its disk are held up, each wind comes 30 seconds after one warning" {
   set_time_limit(120s)
   var luck = random.new(each(0..100))
-  with_server(is_kept: true, () => {
+  with_server(has_data_folder: true, is_punctual: true, () => {
+    _ = join("ann")
     var watchers: List<Watcher> = [
       Watcher("bo", "b5", "c5"),
       Watcher("cy", "b7", "c7"),
@@ -207,7 +186,7 @@ test "however the server and its disk are held up, each wind comes 30 seconds af
       }
 
       for watcher in watchers {
-        if luck.chance(0.03) { expect Net.write(watcher.socket, watcher.chore) is :sent }
+        if luck.chance(0.03) { watcher.client.write(watcher.chore) }
       }
 
       wait(1s)

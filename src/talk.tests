@@ -1,10 +1,8 @@
 // Chatter from several addresses, against the real main. These birds have sockets of their own,
 // since a scene's named connections all come from one address.
-import net
 import random
-import sim
-import server/scenarios { host, main_host, wait }
-import ./main
+import server/scenarios { host, wait }
+import ./scenes { Client, repeated, with_server }
 
 with scenarios
 
@@ -13,71 +11,52 @@ const breathless = "You're out of breath. Wait a moment, and say it again.\n"
 // Even a simulated server takes a millisecond or two over a burst of lines.
 const reply_time = 10ms
 
-fn with_server(scenario: fn()) {
-  scenarios.run(main.main, settings: ["--listen", ":8090"], () => {
-    sim.set_max_delay(0s)  // These tests count on the time at which each line is taken.
-    scenario()
-  })
-}
-
-type Client { socket: net.Conn }
-
 // Each machine has an address of its own.
 fn join_from(machine: Str, name: Str) -> Client {
-  server = net.any_host(main_host().address())
-  client = Client { socket: host(machine).run_function(() => net.connect(server, 8090)) }
-  expect client.send(name).contains("Welcome to the thorn tree, {name}.")
+  client = host(machine).run_function(() => Client())
+  expect client.ask(name).contains("Welcome to the thorn tree, {name}.")
   client
 }
 
-// Returns what has arrived.
-fn Client.receive(self) -> Text {
-  var bytes = List<u8>()
-  while Net.read_some(@socket, edit bytes, 4096) is :ok(size) and size > 0 {}
-  bytes.utf8_lossy()
-}
-
-fn Client.send(self, lines: Str) -> Text {
-  expect Net.write(@socket, "{lines}\n") is :sent
+fn Client.ask(self, lines: Str) -> Text {
+  @write(lines)
   wait(reply_time)
   @receive()
 }
 
-fn repeated(line: Str, count: Int) -> Text { List.filled(count, line).join("\n") }
-
 test "an address runs out of breath, and its birds play on" {
-  with_server(() => {
+  with_server(is_punctual: true, () => {
     ann = join_from("east", "ann")
     bob = join_from("west", "bob")
-    expect bob.send(repeated("say hi", 35)) == "You say: hi\n".repeat(29) + breathless.repeat(6)
+    expect bob.ask(repeated("say hi", 35)) == "You say: hi\n".repeat(29) + breathless.repeat(6)
     expect ann.receive() == "* bob lands in the tree.\n" + "* bob says: hi\n".repeat(29)
 
     wait(2s)
-    expect bob.send(repeated("say hi", 3)) == "You say: hi\n".repeat(2) + breathless
+    expect bob.ask(repeated("say hi", 3)) == "You say: hi\n".repeat(2) + breathless
     expect ann.receive() == "* bob says: hi\n".repeat(2)
 
     // A new connection and a new name don't renew it.
-    expect bob.send("quit") == "You fly off.\n"
+    expect bob.ask("quit") == "You fly off.\n"
     cy = join_from("west", "cy")
-    expect ann.send("who") == "In the tree: ann, cy.\n"
-    expect cy.send("say hi") == breathless
-    expect ann.send("say hello") == "You say: hello\n"
+    expect ann.ask("who") == "In the tree: ann, cy.\n"
+    expect cy.ask("say hi") == breathless
+    expect ann.ask("say hello") == "You say: hello\n"
     expect cy.receive() == "* ann says: hello\n"
 
     // Other news isn't held back.
-    _ = ann.send("fetch start b4 s 5 e 6 n 4 wrap")
-    _ = cy.send("fetch start b3 s e o e s w u w s e o e s w u w done")
+    _ = ann.ask("fetch start b4 s 5 e 6 n 4 wrap")
+    _ = cy.ask("fetch start b3 s e o e s w u w s e o e s w u w done")
     moves_in = "* A red-headed finch moves in at d7, in the ring woven by ann and cy!\n"
-    expect cy.send("sing finch").ends_with(moves_in)
+    expect cy.ask("sing finch").ends_with(moves_in)
     expect ann.receive() == "* cy weaves strand 2 through your strand 1.\n{moves_in}"
   })
 }
 
 test "birds who talk at once from one address share its 30 pieces" {
-  with_server(() => {
+  with_server(is_punctual: true, () => {
     ann = join_from("east", "ann")
     flock = ["bo", "cy", "di"].map(name => join_from("west", name))
-    replies = simulate(only: [], () => tasks.map(flock, bird => bird.send(repeated("say hi", 20))))
+    replies = simulate(only: [], () => tasks.map(flock, bird => bird.ask(repeated("say hi", 20))))
     wait(100ms)
     expect ann.receive().count("says: hi") == 27
     expect (replies + flock.map(bird => bird.receive())).join("").count(breathless) == 33
@@ -85,18 +64,16 @@ test "birds who talk at once from one address share its 30 pieces" {
 }
 
 test "a bird that stops reading misses news, and holds nobody up" {
-  with_server(() => {
+  with_server(is_punctual: true, () => {
     bo = join_from("east", "bo")
     flock = List.filled_by(16, at => "a".repeat(at + 1))
     talkers = flock.map(name => join_from("home-of-{name}", name))
     for _ in 0..25 {
-      for bird in talkers {
-        expect bird.send("say {"a".repeat(500)}").contains("You say")
-      }
+      for bird in talkers { expect bird.ask("say {"a".repeat(500)}").contains("You say") }
     }
 
-    expect (bo.receive() + bo.send("") + bo.send("")).contains("* You missed some news.\n")
-    expect bo.send("who").ends_with("In the tree: {flock.join(", ")}, bo.\n")
+    expect (bo.receive() + bo.ask("") + bo.ask("")).contains("* You missed some news.\n")
+    expect bo.ask("who").ends_with("In the tree: {flock.join(", ")}, bo.\n")
   })
 }
 
@@ -128,7 +105,7 @@ fn Tally.take_piece(edit self, now: Int) -> Bool {
 test "each address is heard just as far as its own allowance goes, however it connects" {
   set_time_limit(120s)
   var luck = random.new(each(0..4))
-  with_server(() => {
+  with_server(is_punctual: true, () => {
     ann = join_from("east", "ann")
     var seats = names.map(_ => no_client()), tallies = machines.map(_ => Tally {}), refusals = 0
     for _ in 0..250 {
@@ -142,13 +119,13 @@ test "each address is heard just as far as its own allowance goes, however it co
         match luck.below(6) {
           0 | 1 => {
             // It quits, or just drops its connection.
-            if luck.chance(0.5) { _ = bird.send("quit") }
+            if luck.chance(0.5) { _ = bird.ask("quit") }
             Net.close(bird.socket)
             wait(reply_time)
             if tally.take_piece(now) { pieces.push("* {name} flies off.\n") }
           }
           2 => {
-            expect bird.send("look\nsay\nwho").contains("In the tree: ann")
+            expect bird.ask("look\nsay\nwho").contains("In the tree: ann")
             seats[at] = bird
           }
           else => {
@@ -157,7 +134,7 @@ test "each address is heard just as far as its own allowance goes, however it co
               if tally.take_piece(now) { pieces.push("* {name} says: hi\n") }
             }
 
-            expect bird.send(repeated("say hi", count)).count(breathless) == count - pieces.size
+            expect bird.ask(repeated("say hi", count)).count(breathless) == count - pieces.size
             refusals += count - pieces.size
             seats[at] = bird
           }
