@@ -1,7 +1,5 @@
-import ./cloth { dawn, plain_weave }
+import ./cloth { at, dawn, plain_weave }
 import ./weave { hang }
-
-fn at(name: Str) -> Square { Square.parse(name) else panic("no such square") }
 
 // Strands hang from c3 to f3, and so on to column 6.
 const warps = hang(plain_weave([:one_wrap; 4]).strands()[..4])

@@ -7,6 +7,8 @@ const loom_size = 4
 
 pub const dawn = MonotonicTime.distant_past()
 
+pub fn at(name: Str) -> Square { Square.parse(name) else panic("no such square") }
+
 pub type Ends = loose | one_wrap | two_wraps
 
 // A strand that runs right across the loom. `is_over` is only read for a weft.
@@ -56,7 +58,7 @@ pub fn plain_weave(warp_ends: [Ends; loom_size]) -> Loom {
   odd = Thread { ends: :loose, is_over: [true, false, true, false] }
   even = Thread { ends: :loose, is_over: [false, true, false, true] }
   var warps = [Thread { ends: :loose }; loom_size]
-  for at, ends in warp_ends { warps[at].ends = ends }
+  for column, ends in warp_ends { warps[column].ends = ends }
 
   Loom { warps, wefts: [odd, even, odd, even] }
 }

@@ -1,7 +1,5 @@
-import ./cloth { dawn }
+import ./cloth { at, dawn }
 import ./nests
-
-fn at(name: Str) -> Square { Square.parse(name) else panic("no such square") }
 
 fn Colony.begin(edit self, name: Name, square: Str, ways: [Direction]) {
   @fetch(name, :green)
@@ -196,17 +194,8 @@ test "the warning and the wind go by how dry the grass is when the wind blows" {
   expect colony.weave.has(1) != is_dry
 }
 
-// A finch lives in ann's ring.
-fn with_finch() -> Colony {
-  var colony = nests.woven([nests.ring, nests.left_wall])
-  expect colony.sing("bo", :finch) is :verdict(_) and colony.lodgers.size == 1
-  expect colony.take_news()[0].line
-    == "A red-headed finch moves in at d7, in the ring woven by ann!"
-  colony
-}
-
 test "a ring takes one lodger" {
-  var colony = with_finch()
+  var colony = nests.with_finch()
   expect colony.sing("ann", :finch) is :taken_by(_)
   colony.drop_in(:finch, 0)
   expect colony.lodgers.size == 1 and colony.take_news().is_empty()
@@ -252,7 +241,7 @@ test "a visitor may drop in on any empty ring, and says all that it would to a s
 }
 
 test "a pull that would turn a lodger out is shown first" {
-  var colony = with_finch()
+  var colony = nests.with_finch()
   expect colony.pull("ann", 2) is :warned(fall)
     and fall.others.is_empty()
     and fall.homeless.size == 1
@@ -267,7 +256,7 @@ test "a lodger who moved in after a tug is shown too" {
 }
 
 test "only its builders can weave in a home, and the lodger then leaves" {
-  var colony = with_finch()
+  var colony = nests.with_finch()
   expect colony.begin("bo", "d7", []) fails Refusal.pecked_at(_)
 
   // Crossing its wall doesn't make a neighbor one of them.
@@ -280,7 +269,7 @@ test "only its builders can weave in a home, and the lodger then leaves" {
 }
 
 test "a lodger stays through a wind that its ring stands, and not one that opens it" {
-  var colony = with_finch()
+  var colony = nests.with_finch()
   nests.blow(edit colony, :gale)
   expect colony.lodgers.size == 1
   colony.set_time(dawn + 20m)

@@ -21,10 +21,8 @@ fn come_back(edit colony: Colony, name: Name) -> Text {
 }
 
 test "a bird hears of its own strands, and of the lodgers it built for, as they moved in" {
-  var colony = nests.woven([nests.ring, nests.left_wall, "fetch start b24 s 5 e 6 n 4 wrap"])
-  for line in ["fetch start b23 s e o e s w u w s e o e s w u w done", "sing finch", "look d7"] {
-    _ = nests.play(edit colony, "bo", line)
-  }
+  var colony = nests.woven([nests.ring, nests.left_wall, nests.far_ring])
+  for line in [nests.far_wall, "sing finch", "look d7"] { _ = nests.play(edit colony, "bo", line) }
 
   expect nests.play(edit colony, "bo", "sing finch").contains("settles in")
   expect come_back(edit colony, "ann") == """
@@ -37,9 +35,8 @@ test "a bird hears of its own strands, and of the lodgers it built for, as they 
 }
 
 test "a bird starts where its highest-numbered strand begins, on a twig or in the air" {
-  warps = ["b24", "b25", "b26"].map(twig => "fetch start {twig} s 5 done")
-  (last, square) = each(("fetch start k5 n 2 done", "k5"), ("fetch start d23 e o u o done", "d23"))
-  var colony = nests.woven([warps[0], warps[1], warps[2], last])
+  (last, square) = each(("fetch start k5 n 2 done", "k5"), (nests.mat[3], "d23"))
+  var colony = nests.woven([nests.mat[0], nests.mat[1], nests.mat[2], last])
   expect come_back(edit colony, "ann") == "Still up: your strands 1, 2, 3, 4."
 
   _ = nests.play(edit colony, "bo", "look {square}")

@@ -46,8 +46,8 @@ test "a nest, its finch, a pull and the numbering outlast stops and crashes" {
 
     // A stop takes blades and previews.
     _ = send("bob", "drop")
-    for twig in ["b24", "b25", "b26"] { _ = send("bob", "fetch start {twig} s 5 done") }
-    expect send("bob", "fetch start d23 e o u o done").contains("Strand 8 holds")
+    for line in nests.mat[..3] { _ = send("bob", line) }
+    expect send("bob", nests.mat[3]).contains("Strand 8 holds")
     expect send("bob", "tug 6").ends_with("would bring down bob's strand 8.\n")
     bare = send("bob", "look c30")
     _ = send("bob", "fetch start b30 s 3")
@@ -68,7 +68,7 @@ test "a builder with no strands left comes back as a stranger, and is still a bu
   with_server(has_data_folder: true, () => {
     _ = join("ann") + join("bob")
     for line in [nests.ring, nests.left_wall] { _ = send("ann", line) }
-    _ = send("bob", "fetch start b11 s 4 w o done")
+    _ = send("bob", nests.one_crossing)
     expect send("ann", "sing finch").contains("settles in")
     crash_on("bob", "pull 3", "You pull out strand 3.", is_power_cut: false)
     start([])
@@ -87,7 +87,7 @@ test "a builder with no strands left comes back as a stranger, and is still a bu
 test "a wind that I heard of isn't undone, and the lost strand's number isn't used again" {
   with_server(has_data_folder: true, () => {
     _ = join("ann")
-    _ = send("ann", "fetch start b24 s 5 done")
+    _ = send("ann", nests.dangler)
     crash_on("ann", "", "sweeps through the thorns", is_power_cut: each(false, true))
     start([])
     expect rejoin("ann").starts_with("Here's a first nest")
@@ -117,7 +117,7 @@ test "news that needs a later save doesn't go out with older news that's ready" 
 
     // Di's change is in the first save, bob's and cy's in the second, and ann's in the third. Bob's
     // news of the last two piles up behind his reply.
-    for (bird, line) in [("di", nests.mat[0]), ("bob", nests.ring), ("cy", nests.right_wall)] {
+    for (bird, line) in [("di", nests.dangler), ("bob", nests.ring), ("cy", nests.right_wall)] {
       _ = write_bytes(bird, "{line}\n", 1ms)
     }
 
@@ -134,7 +134,7 @@ test "a reply that's ready doesn't wait for the save that the next line's reply 
   with_server(has_data_folder: true, () => {
     _ = join("ann")
     set_disk_fault(:slow(3s))  // A save takes two syncs.
-    expect send("ann", "who\n{nests.mat[0]}") == "In the tree: ann.\n"
+    expect send("ann", "who\n{nests.dangler}") == "In the tree: ann.\n"
     wait(4.5s)
     expect receive("ann") == ""
     expect receive("ann").ends_with("You let go. Strand 1 holds, with grip 2.\n")
@@ -195,12 +195,7 @@ test "whatever fails while several birds play, what they were told stands, and a
   with_server(has_data_folder: true, () => {
     _ = join("ann") + join("bob") + join("cy")
     for line in [nests.ring, nests.left_wall, "sing finch", "tug 1"] { _ = send("ann", line) }
-    for line in [
-      "fetch start b24 s 5 e 6 n 4 wrap",
-      "fetch start b23 s e o e s w u w s e o e s w u w done",
-    ] {
-      _ = send("bob", line)
-    }
+    for line in [nests.far_ring, nests.far_wall] { _ = send("bob", line) }
 
     heard = simulate(
       () => tasks.map(
@@ -227,7 +222,7 @@ test "whatever fails while several birds play, what they were told stands, and a
 test "a day spent stopped doesn't dry my grass, whatever the clock does" {
   with_server(has_data_folder: true, () => {
     _ = join("ann")
-    _ = send("ann", "fetch start b4 s 5 e 6 n 4 wrap")
+    _ = send("ann", nests.ring)
     if each(true, false) {
       wait(90s)
       send_sigterm()

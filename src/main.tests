@@ -218,7 +218,7 @@ test "a client that keeps reconnecting can't drown out the game" {
 test "a bird that comes back is told what's still up, and starts there" {
   with_server(() => {
     join_all(["ann"])
-    _ = send("ann", "fetch start b24 s 5 done\nquit")
+    _ = send("ann", "{nests.dangler}\nquit")
     expect send("again", "ann")
       .ends_with("Welcome to the thorn tree, ann.\nStill up: your strand 1.\n")
     expect send("again", "look") == send("again", "look b24")
@@ -228,7 +228,7 @@ test "a bird that comes back is told what's still up, and starts there" {
 test "without --data, a restart clears the tree and nothing is written" {
   with_server(() => {
     join_all(["ann"])
-    _ = send("ann", "fetch start b24 s 5 done")
+    _ = send("ann", nests.dangler)
     wait(1m)
     scenarios.start([])
     expect send("again", "ann").contains("Here's a first nest")

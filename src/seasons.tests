@@ -95,7 +95,7 @@ fn stall_next_save(time: Duration) {
 test "a warning that waits for the disk gives 30 seconds from when it's sent" {
   with_server(has_data_folder: true, is_punctual: true, () => {
     _ = join("ann")
-    _ = send("ann", "fetch start b24 s 5 done")
+    _ = send("ann", nests.dangler)
     (_, calm) = next_wind("ann")
     wait(calm - 70s)
     stall_next_save(80s)
@@ -113,7 +113,7 @@ test "a warning that waits for the disk gives 30 seconds from when it's sent" {
 test "a stall after the warning earns no second one, and doesn't put the wind off" {
   with_server(has_data_folder: true, is_punctual: true, () => {
     _ = join("ann")
-    _ = send("ann", "fetch start b24 s 5 done")
+    _ = send("ann", nests.dangler)
     _ = hear("ann", "is 30 seconds away.", 5m)
     stall_next_save(80s)
     expect not hear("ann", "took your strand 1.", 81s).contains("The leaves stir.")
@@ -123,7 +123,7 @@ test "a stall after the warning earns no second one, and doesn't put the wind of
 test "a stop while a warning waits for the disk takes nothing" {
   with_server(has_data_folder: true, is_punctual: true, () => {
     _ = join("ann")
-    _ = send("ann", "fetch start b24 s 5 done")
+    _ = send("ann", nests.dangler)
     (_, calm) = next_wind("ann")
     wait(calm - 70s)
     stall_next_save(80s)

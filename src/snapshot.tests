@@ -1,10 +1,8 @@
-import ./cloth { dawn }
+import ./cloth { at, dawn }
 import ./nests
 import ./tree { Square }
 
 const tomorrow = dawn + 24h
-
-fn at(name: Str) -> Square { Square.parse(name) else panic("no such square") }
 
 fn restart(colony: Colony) -> Colony {
   var back = Snapshot.of(colony).restore(tomorrow) else panic("a real tree was refused")
@@ -18,9 +16,9 @@ fn nest() -> Colony {
   var colony = nests.woven([
     nests.ring,
     nests.left_wall,
-    "fetch start b24 s 5 done",
-    "fetch start b25 s 5 done",
-    "fetch start b26 s 5 done",
+    nests.mat[0],
+    nests.mat[1],
+    nests.mat[2],
     "fetch straw start d23 e o u o e 9 done",
   ])
   colony.fly("ann", at("d7"))
@@ -59,7 +57,7 @@ test "the same wind comes after the time that it had left, or 3 minutes" {
 }
 
 test "the numbering goes on, even in a bare tree" {
-  var colony = nests.woven(["fetch start b24 s 5 done"])
+  var colony = nests.woven([nests.dangler])
   nests.blow(edit colony, :breeze)
   var back = restart(colony)
   expect back.weave.strands.is_empty() and back.forecast is none

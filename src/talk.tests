@@ -2,6 +2,7 @@
 // since a scene's named connections all come from one address.
 import random
 import server/scenarios { host, wait }
+import ./nests
 import ./scenes { Client, repeated, with_server }
 
 with scenarios
@@ -44,8 +45,8 @@ test "an address runs out of breath, and its birds play on" {
     expect cy.receive() == "* ann says: hello\n"
 
     // Other news isn't held back.
-    _ = ann.ask("fetch start b4 s 5 e 6 n 4 wrap")
-    _ = cy.ask("fetch start b3 s e o e s w u w s e o e s w u w done")
+    _ = ann.ask(nests.ring)
+    _ = cy.ask(nests.left_wall)
     moves_in = "* A red-headed finch moves in at d7, in the ring woven by ann and cy!\n"
     expect cy.ask("sing finch").ends_with(moves_in)
     expect ann.receive() == "* cy weaves strand 2 through your strand 1.\n{moves_in}"

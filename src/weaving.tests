@@ -1,15 +1,8 @@
 // Weaving and renewing, by the lines that a player types and the replies that it's sent.
 import ./cloth { dawn }
 import ./help
-import ./nests { mat, play, woven }
+import ./nests { mat, play, with_finch, woven }
 import ./rings
-
-fn first_nest() -> Colony {
-  var colony = woven([nests.ring, nests.left_wall])
-  expect play(edit colony, "ann", "sing finch").contains("settles in")
-  _ = colony.take_news()
-  colony
-}
 
 // The reply says why, and nothing at all has changed.
 fn expect_refusal(edit colony: Colony, name: Name, line: Str, why: Str) {
@@ -49,7 +42,7 @@ test "a blade whose support blows away falls when it's let go, and takes no numb
 // ## Renewing
 
 test "a renewal changes only that strand's age and my beak" {
-  var colony = first_nest()
+  var colony = with_finch()
   colony.set_time(dawn + 130s)
   (picture, close_up) = (play(edit colony, "ann", "tree"), play(edit colony, "ann", "look"))
   birds = copy colony.birds
@@ -64,18 +57,18 @@ test "a renewal changes only that strand's age and my beak" {
     Strand 1: ann's, b4 to b10, grip 7, green for 20 min.
     Strand 2: ann's, b3 to f3, grip 5, green for 18 min.
     """
-  expect play(edit colony, "ann", "fetch start b24 s 5 done").contains("Strand 3 holds")
+  expect play(edit colony, "ann", nests.dangler).contains("Strand 3 holds")
 }
 
 test "a renewed strand dries when its blade would have" {
-  var colony = first_nest()
+  var colony = with_finch()
   _ = play(edit colony, "ann", "fetch")
   colony.set_time(dawn + 310s)
   expect play(edit colony, "ann", "renew 2").ends_with("\nStrand 2 is renewed: green for 15 min.")
 }
 
 test "a nest that has dried is green once it's renewed, and stands the wind" {
-  var colony = first_nest()
+  var colony = with_finch()
   green = play(edit colony, "ann", "look")
   colony.set_time(dawn + 20m)
   colony.expect_wind(each(:breeze, :gust, :gale), 3m)
@@ -125,7 +118,7 @@ test "a wrap takes none of the blade, so green grass can renew the longest green
 }
 
 test "a neighbor may renew my strand only while I'm away, and it stays mine" {
-  var colony = first_nest()
+  var colony = with_finch()
   expect_refusal(edit colony, "bo", "renew 9", "Your beak is empty, so `fetch` a blade.")
   expect play(edit colony, "bo", "fetch renew 9")
     .contains("There's no such strand. `strands` lists those near you.")
@@ -143,7 +136,7 @@ test "a neighbor may renew my strand only while I'm away, and it stays mine" {
 }
 
 test "a started blade renews nothing, and stays under a strand that's renewed" {
-  var colony = first_nest()
+  var colony = with_finch()
   _ = play(edit colony, "bo", "fetch start e11 w u")
   expect_refusal(edit colony, "bo", "renew 1", "This blade is already started.")
 
@@ -227,7 +220,7 @@ test "a neighbor's blade can't renew my strand if it was plucked before mine" {
   var colony = woven([])
   _ = play(edit colony, "bo", "fetch")
   colony.set_time(dawn + each(1us, 10s, 20m - 1ms))
-  _ = play(edit colony, "ann", "fetch start b24 s 5 done")
+  _ = play(edit colony, "ann", nests.dangler)
   colony.leave("ann")
   expect_refusal(edit colony, "bo", "renew 1", "That blade would dry sooner than ann's strand 1.")
   expect play(edit colony, "bo", "fetch renew 1")
@@ -241,7 +234,7 @@ const pecked = "Someone lives at c7, and pecks at you."
 // Ann's share is 12, and bo's is 1.
 fn shared_nest() -> Colony {
   var colony = woven([nests.ring, nests.left_wall])
-  expect play(edit colony, "bo", "fetch start b11 s 4 w o done").contains("Strand 3 holds")
+  expect play(edit colony, "bo", nests.one_crossing).contains("Strand 3 holds")
   expect play(edit colony, "ann", "sing finch").contains("settles in")
   colony
 }
