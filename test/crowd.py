@@ -17,6 +17,7 @@ from concurrent.futures import ThreadPoolExecutor
 
 PORT = int(os.environ["PORT"])
 MAX_BIRDS = 200
+LOOSE_WEFTS = 117  # those of fill_tree's strands that have no wrap, and so suit straw
 NAMES = [a + b for a in string.ascii_lowercase for b in string.ascii_lowercase][:MAX_BIRDS]
 ADDRESSES = (str(ipaddress.ip_address("127.1.0.1") + n) for n in itertools.count())
 
@@ -272,15 +273,49 @@ def keep_overnight(folder):
     assert_refused(f"{folder}/tree", "can't keep the tree")
 
 
-def renew_own_with_straw(bird):
-    """Returns how many of its strands took it."""
-    found = re.search(r"Still up: your strands? (.*)\.", bird.greeting)
-    numbers = found[1].split(", ") if found else []
-    return sum("is renewed: dry." in bird.ask(f"fetch straw renew {it}") for it in numbers)
+def ask_together(birds, lines):
+    with ThreadPoolExecutor(MAX_BIRDS) as pool:
+        return list(pool.map(Bird.ask, birds, lines))
 
 
-def renew_together(folder):
-    """Every bird sends the longest line of renewals at once, and then the server is killed."""
+def renew_together(birds):
+    """Every bird sends the longest line of renewals at once."""
+    lines = [f"fetch renew {1 + at % 9} " * 36 for at in range(MAX_BIRDS)]
+    began = time.monotonic()
+    replies = ask_together(birds, lines)
+    print(f"{36 * MAX_BIRDS} renewals took {time.monotonic() - began:.2f} s")
+    assert all(reply.count("is renewed: green for 20 min.") == 36 for reply in replies)
+
+
+def refuse_neighbors_straw(birds):
+    """Each bird tries straw on a different strand, which isn't its own."""
+    replies = ask_together(birds, [f"fetch straw renew {1 + at}" for at in range(MAX_BIRDS)])
+    refused = sum("would dry sooner" in reply for reply in replies)
+    assert refused == LOOSE_WEFTS, refused
+
+
+def renew_own_with_straw(weavers):
+    """Each weaver tries straw on all of its own strands."""
+
+    def count_renewed(bird):
+        found = re.search(r"Still up: your strands? (.*)\.", bird.greeting)
+        numbers = found[1].split(", ") if found else []
+        return sum("is renewed: dry." in bird.ask(f"fetch straw renew {it}") for it in numbers)
+
+    with ThreadPoolExecutor(MAX_BIRDS) as pool:
+        renewed = sum(pool.map(count_renewed, weavers))
+    assert renewed == LOOSE_WEFTS, renewed
+
+
+def with_loose_wefts_dry(picture):
+    """A weft is drawn with `-` while it's green, and `~` once it's dry. One that's wrapped stays
+    green: it runs on from its `@`, with a `|` wherever a warp is on top."""
+    wrapped_weft = r"@-[-|]+"
+    return re.sub(f"({wrapped_weft})|-", lambda found: found[1] or "~", picture)
+
+
+def keep_renewals(folder):
+    """Renews a full tree, as neighbors and then as its weavers, and kills the server."""
     with running("--data", folder):
         weavers = [Bird(f"old{name}") for name in NAMES]
         fill_tree(weavers)
@@ -288,32 +323,21 @@ def renew_together(folder):
         for weaver in weavers:
             weaver.quit()
 
-        birds = [Bird(name) for name in NAMES]
-        lines = [f"fetch renew {1 + at % 9} " * 36 for at in range(MAX_BIRDS)]
-        began = time.monotonic()
-        with ThreadPoolExecutor(MAX_BIRDS) as pool:
-            replies = list(pool.map(Bird.ask, birds, lines))
-            seconds = time.monotonic() - began
-            assert all(reply.count("is renewed: green for 20 min.") == 36 for reply in replies)
-            assert birds[0].ask("tree") == green
+        neighbors = [Bird(name) for name in NAMES]
+        for game in [renew_together, refuse_neighbors_straw]:
+            game(neighbors)
+            assert neighbors[0].ask("tree") == green
+        for neighbor in neighbors:
+            neighbor.quit()
 
-            # Straw suits all the wefts but the three that start on a twig, if it's their weaver's.
-            lines = [f"fetch straw renew {1 + at}" for at in range(MAX_BIRDS)]
-            refused = sum("would dry sooner" in reply for reply in pool.map(Bird.ask, birds, lines))
-            assert refused == 117 and birds[0].ask("tree") == green, refused
-            for bird in birds:
-                bird.quit()
-
-            weavers = [Bird(f"old{name}") for name in NAMES]
-            renewed = sum(pool.map(renew_own_with_straw, weavers))
+        weavers = [Bird(f"old{name}") for name in NAMES]
+        renew_own_with_straw(weavers)
         dry = weavers[0].ask("tree")
-        assert renewed == 117, renewed
-        assert dry == re.sub(r"@-[-|]+|-", lambda it: "~" if it[0] == "-" else it[0], green)
+        assert dry == with_loose_wefts_dry(green)
 
     with running("--data", folder) as server:
         assert Bird("ann").ask("tree") == dry
         stop(server)
-    print(f"{36 * MAX_BIRDS} renewals took {seconds:.2f} s")
 
 
 def assert_refused(folder, why):
@@ -333,4 +357,4 @@ with tempfile.TemporaryDirectory(dir=".") as top:
         play()
         stop(server)
     keep_overnight(f"{top}/not/yet/made")
-    renew_together(f"{top}/renewed")
+    keep_renewals(f"{top}/renewed")
