@@ -37,7 +37,7 @@ pub type Hub {
   outboxes: Table<Name, Outbox> = Table(),
   allowances: Allowances = Allowances(),
   changes: Int = 0,
-  kept: Mark?,  // what's on the disk, or none if this server doesn't keep its tree
+  kept: Mark?,  // what's on the disk, or none if there's no data folder
 }
 
 fn Hub.visit_tables(edit self, edit visitor: Visitor) {
@@ -45,8 +45,8 @@ fn Hub.visit_tables(edit self, edit visitor: Visitor) {
   @allowances.visit_tables(edit visitor)
 }
 
-pub fn new(colony: Colony, is_kept: Bool) -> SharedState<Hub> {
-  kept = if is_kept { Mark { changes: 0, now: colony.now } } else { none }
+pub fn new(colony: Colony, has_data_folder: Bool) -> SharedState<Hub> {
+  kept = if has_data_folder { Mark { changes: 0, now: colony.now } } else { none }
   shared_state.new(Hub { colony: Frozen.of(colony), kept }, Hub.visit_tables)
 }
 
@@ -122,6 +122,7 @@ fn Hub.has_kept(self, mark: Mark) -> Bool {
 // Covers all that has happened so far.
 pub fn latest_mark() -> Mark { shared_state.read(Shared, hub => hub.mark()) }
 
+// Whether the tree is on the disk up to that mark. With no data folder, this is always true.
 pub fn is_kept(mark: Mark) -> Bool { shared_state.read(Shared, hub => hub.has_kept(mark)) }
 
 // Returns false if the wait was cut short.

@@ -7,7 +7,7 @@ fn is_kept_after(act: pure fn(edit Colony) uses nothing) -> Bool {
 }
 
 test "only a change to what's kept has to wait for the disk"
-    with Shared = new(Colony(Clock.monotonic()), is_kept: true) {
+    with Shared = new(Colony(Clock.monotonic()), has_data_folder: true) {
   expect is_kept_after(colony => _ = colony.join("ann"))
   for (line, is_passing) in [
     (nests.ring, false),
@@ -33,7 +33,7 @@ test "only a change to what's kept has to wait for the disk"
 }
 
 test "nobody is shown a time that's more than 30 seconds past what's kept"
-    with Shared = new(Colony(Clock.monotonic()), is_kept: true) {
+    with Shared = new(Colony(Clock.monotonic()), has_data_folder: true) {
   _ = tasks.sleep(29s)
   change(_ => {})
   expect is_kept(latest_mark())

@@ -25,13 +25,16 @@ Options is cli.Cli { data as "--data DIR" }
 fn main() {
   options = cli.read<Options>("weaverbird")
   path = options.data?.path() else {
-    with Shared = hub.new(Colony(Clock.monotonic()), is_kept: false) { serve(options.listen) }
+    with Shared = hub.new(Colony(Clock.monotonic()), has_data_folder: false) {
+      serve(options.listen)
+    }
+
     return
   }
 
   folder = data_folder.open(path) catch e { give_up(path, "{e}") }
   colony = folder.load() catch e { give_up(path, "{e}") }
-  with Shared = hub.new(colony, is_kept: true) {
+  with Shared = hub.new(colony, has_data_folder: true) {
     tasks.cancel_when(() => serve(options.listen), () => keeper.run(folder))
   }
 }

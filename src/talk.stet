@@ -48,12 +48,10 @@ pub fn handle_connection(edit connection: listener.Connection) {
     wait_for_turn(edit connection, edit turns)
     line = tasks.limit_waits(max_idle_time, () => next_line(edit connection, member.name))
 
-    // Older news goes first, or a warning could wait for the disk behind the reply.
-    news = hub.take_news(member.name)
+    // This is taken first, so that the news that the line itself makes comes after its reply.
+    older_news = hub.take_news(member.name)
     reply = answer(member, line)
-    mark = hub.latest_mark()
-    tell_news(edit connection, news)
-    send_when_kept(edit connection, Message { text: reply.text, mark })
+    tell(edit connection, reply.text, older_news)
     if reply.is_last { return }
   }
 }
@@ -94,7 +92,7 @@ fn join(edit connection: listener.Connection, edit turns: Bucket) -> Member {
 // Sends the bird its news until a line arrives. Returns none for one that's too long.
 fn next_line(edit connection: listener.Connection, name: Name) -> List<u8>? {
   loop {
-    tell_news(edit connection, hub.take_news(name))
+    tell(edit connection, news: hub.take_news(name))
     connection.mark_idle()
     line = connection.read_line_or(
       max_line_size,
@@ -109,37 +107,6 @@ fn next_line(edit connection: listener.Connection, name: Name) -> List<u8>? {
   }
 }
 
-fn tell(edit connection: listener.Connection, text: Str) {
-  send_when_kept(edit connection, Message { text, mark: hub.latest_mark() })
-}
-
-// The pieces that are ready go in one write, and none waits for a save that only a later one needs.
-fn tell_news(edit connection: listener.Connection, news: [Message]) {
-  var batch = copy (news.first() else return)
-  for message in news[1..] {
-    if not hub.is_kept(message.mark) {
-      send_when_kept(edit connection, batch)
-      batch.text.clear()
-    }
-
-    batch.text.add(message.text)
-    batch.mark = message.mark
-  }
-
-  send_when_kept(edit connection, batch)
-  connection.flush()  // The listener would hold a warning back while more lines are waiting.
-}
-
-// All that a player is sent comes through here, so that nobody learns of what a crash could undo.
-fn send_when_kept(edit connection: listener.Connection, message: Message) {
-  claim before listener.Connection.send(_, _) { hub.wait_until_kept(message.mark) returned true }
-
-  if message.text.is_empty() { return }
-  if not hub.is_kept(message.mark) { connection.flush() }
-  if not hub.wait_until_kept(message.mark) { fail listener.EndReason.aborted }
-  connection.send(message.text)
-}
-
 // This comes before a line is read, so that even one that's refused takes a turn.
 fn wait_for_turn(edit connection: listener.Connection, edit turns: Bucket) {
   while turns.try_take(pace, Clock.monotonic()) is :wait(delay) {
@@ -148,6 +115,46 @@ fn wait_for_turn(edit connection: listener.Connection, edit turns: Bucket) {
   }
 }
 
+// ## Sending
+
+// Sends the news, and then the reply. Each piece waits for the save that it needs, and never for
+// one that only a later piece needs, or a wind's warning could be held up while its 30 seconds run.
+fn tell(edit connection: listener.Connection, reply: Str = "", news: [Message] = []) {
+  reply_mark = hub.latest_mark()  // The tree may change again while the news waits.
+  if news.first() is some(oldest) {
+    // The pieces that are ready go in one write.
+    var batch = copy oldest
+    for message in news[1..] {
+      if not hub.is_kept(message.mark) {
+        send_when_kept(edit connection, batch)
+        batch.text.clear()
+      }
+
+      batch.text.add(message.text)
+      batch.mark = message.mark
+    }
+
+    send_when_kept(edit connection, batch)
+    connection.flush()  // The listener would hold a warning back while more lines are waiting.
+  }
+
+  if not reply.is_empty() {
+    send_when_kept(edit connection, Message { text: reply, mark: reply_mark })
+  }
+}
+
+// Every reply and all news comes through here, so that nobody learns of what a crash could undo.
+fn send_when_kept(edit connection: listener.Connection, message: Message) {
+  claim before listener.Connection.send(_, _) { hub.wait_until_kept(message.mark) returned true }
+
+  // When lines arrive together, the listener holds their replies back for one write. Those that it
+  // holds now are already safe to send, and mustn't wait for this save too.
+  if not hub.is_kept(message.mark) { connection.flush() }
+  if not hub.wait_until_kept(message.mark) { fail listener.EndReason.aborted }
+  connection.send(message.text)
+}
+
+// A goodbye says nothing of the tree, so it doesn't wait for the disk.
 pub fn send_goodbye(socket: net.Conn, reason: listener.EndReason) {
   match reason {
     :full => _ = Net.write(socket, "The tree is full of birds. Try again later.\n")
