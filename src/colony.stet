@@ -46,12 +46,12 @@ pub type Colony {
     every lodger in old @lodgers {
       @lodgers.has(lodger)
         or (@weave.strands.get(old @weave.strands.size) is some(added)
-          and (old self).may_weave_in(lodger, added.weaver))
+          and (old self).may_weave_in_spec(lodger, added.weaver))
     }
   }
 
   // **Every strand is in one piece,** from the twig at its tail to the twig at its tip.
-  claim every strand in @weave.strands { strand.is_whole() }
+  claim every strand in @weave.strands { strand.is_whole_spec() }
 
   // **Nobody weaves through the blade in my beak.**
   claim every name, bird in @birds {
@@ -161,7 +161,7 @@ pub fn Colony.rebuild(
   var weave = Weave()
   for strand in strands {
     if strand.id > last_id or weave.has(strand.id) { return none }
-    if not strand.lies_whole() or not weave.add(strand) { return none }
+    if not strand.is_whole() or not weave.add(strand) { return none }
   }
 
   for at, lodger in lodgers {
@@ -184,7 +184,7 @@ pub fn Colony.has_same_tree(self, other: Colony) -> Bool {
 // Every strand that comes or goes does so through here, since it may turn a lodger out.
 fn Colony.set_weave(edit self, after: Weave) {
   proved require has_distinct_ids(after.strands)
-  proved require every strand in after.strands { strand.id <= @last_id and strand.is_whole() }
+  proved require every strand in after.strands { strand.id <= @last_id and strand.is_whole_spec() }
   claim identical(@weave, after) and identical(@birds, old @birds)
   claim @lodgers == (old @lodgers).filter(lodger => is_walled_in(lodger.room, after.strands))
 

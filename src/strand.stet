@@ -37,7 +37,7 @@ pub fn Strand.wraps(self) -> Int {
 }
 
 // They differ in age at most, as a strand does before and after it's renewed.
-pub spec fn Strand.lies_like(self, other: Strand) -> Bool {
+pub spec fn Strand.lies_like_spec(self, other: Strand) -> Bool {
   @id == other.id
     and @weaver == other.weaver
     and @tail == other.tail
@@ -47,21 +47,21 @@ pub spec fn Strand.lies_like(self, other: Strand) -> Bool {
 
 // Each strand of `before` is in its place in `after`, at any age, and more may follow.
 pub spec fn all_lie_on(before: [Strand], after: [Strand]) -> Bool {
-  before.size <= after.size and every at in 0..before.size { after[at].lies_like(before[at]) }
+  before.size <= after.size and every at in 0..before.size { after[at].lies_like_spec(before[at]) }
 }
 
-pub fn Strand.is_same_as(self, other: Strand) -> Bool {
-  claim result == @lies_like(other)
+pub fn Strand.lies_like(self, other: Strand) -> Bool {
+  claim result == @lies_like_spec(other)
 
   Strand { ..self, dries_at: other.dries_at } == other
 }
 
-pub spec fn Strand.suits_dry_grass(self) -> Bool {
+pub spec fn Strand.suits_dry_grass_spec(self) -> Bool {
   @tail is none and @tip is none and every stitch in @stitches { stitch.course is not :bent }
 }
 
-pub fn Strand.is_straight_and_loose(self) -> Bool {
-  claim result == @suits_dry_grass()
+pub fn Strand.suits_dry_grass(self) -> Bool {
+  claim result == @suits_dry_grass_spec()
 
   @wraps() == 0 and @stitches.all(stitch => stitch.course is not :bent)
 }
@@ -73,7 +73,7 @@ pub fn Strand.meets(self, other: Strand) -> Bool {
 }
 
 // The square is beside this stitch, and in line with it unless it's bent.
-pub spec fn Stitch.runs_to(self, square: Square) -> Bool {
+pub spec fn Stitch.runs_to_spec(self, square: Square) -> Bool {
   are_side_by_side(@square, square) and match @course {
     :across => square.row == @square.row
     :upright => square.column == @square.column
@@ -84,10 +84,11 @@ pub spec fn Stitch.runs_to(self, square: Square) -> Bool {
 // Each stitch runs to the next, and each wrapped end runs to its twig.
 pub spec fn is_unbroken(tail: Twig?, stitches: [Stitch], tip: Twig?) -> Bool {
   if stitches.size == 0 { return tip is none }
-  if tail is some(twig) and not stitches[0].runs_to(twig) { return false }
-  if tip is some(twig) and not stitches[stitches.size - 1].runs_to(twig) { return false }
+  if tail is some(twig) and not stitches[0].runs_to_spec(twig) { return false }
+  if tip is some(twig) and not stitches[stitches.size - 1].runs_to_spec(twig) { return false }
   every at in 1..stitches.size {
-    stitches[at - 1].runs_to(stitches[at].square) and stitches[at].runs_to(stitches[at - 1].square)
+    stitches[at - 1].runs_to_spec(stitches[at].square)
+      and stitches[at].runs_to_spec(stitches[at - 1].square)
   }
 }
 
@@ -107,29 +108,29 @@ pub spec fn follows(a: [Stitch], b: [Stitch]) -> Bool {
 }
 
 // A real piece of grass could lie like this.
-pub spec fn Strand.is_whole(self) -> Bool {
+pub spec fn Strand.is_whole_spec(self) -> Bool {
   @stitches.size > 0 and is_unbroken(@tail, @stitches, @tip) and keeps_to_fresh_air(@stitches)
 }
 
 // For a strand that wasn't threaded by a blade.
-pub fn Strand.lies_whole(self) -> Bool {
-  claim result == @is_whole()
+pub fn Strand.is_whole(self) -> Bool {
+  claim result == @is_whole_spec()
 
   first = @stitches.first() else return false
-  if @tail is some(twig) and not first.leads_to(twig) { return false }
-  if @tip is some(twig) and not @stitches[@stitches.size - 1].leads_to(twig) { return false }
+  if @tail is some(twig) and not first.runs_to(twig) { return false }
+  if @tip is some(twig) and not @stitches[@stitches.size - 1].runs_to(twig) { return false }
   for at, stitch in @stitches {
     if stitch.square.is_twig() { return false }
     if @stitches[..at].any(earlier => earlier.square == stitch.square) { return false }
     previous = @stitches.get(at - 1) else continue
-    if not previous.leads_to(stitch.square) or not stitch.leads_to(previous.square) { return false }
+    if not previous.runs_to(stitch.square) or not stitch.runs_to(previous.square) { return false }
   }
 
   true
 }
 
-fn Stitch.leads_to(self, square: Square) -> Bool {
-  claim result == @runs_to(square)
+fn Stitch.runs_to(self, square: Square) -> Bool {
+  claim result == @runs_to_spec(square)
 
   way = @square.direction_to(square) else return false
   @course is :bent or (@course is :across) == (way is :left | :right)

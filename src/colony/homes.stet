@@ -15,7 +15,7 @@ fn Colony.homeless_in(self, after: Weave) -> List<Lodger> {
 }
 
 // The weaver is one of the room's builders, and none who's here has a larger share.
-spec fn Colony.may_weave_in(self, lodger: Lodger, weaver: Text) -> Bool {
+spec fn Colony.may_weave_in_spec(self, lodger: Lodger, weaver: Text) -> Bool {
   lodger.builders.has(weaver) and every builder in lodger.builders {
     if @is_here(builder) {
       share_of(builder, lodger.room, @weave.strands)
@@ -24,9 +24,9 @@ spec fn Colony.may_weave_in(self, lodger: Lodger, weaver: Text) -> Bool {
   }
 }
 
-fn Colony.lets_in(self, lodger: Lodger, name: Name) -> Bool {
+fn Colony.may_weave_in(self, lodger: Lodger, name: Name) -> Bool {
   proved require @birds.has(name)
-  claim result == @may_weave_in(lodger, name)
+  claim result == @may_weave_in_spec(lodger, name)
 
   here = lodger.builders.filter(builder => @is_here(builder))
   mine = here.find(name) else return false
@@ -36,7 +36,9 @@ fn Colony.lets_in(self, lodger: Lodger, name: Name) -> Bool {
 
 // A lodger lives at that square, and won't let this bird weave there.
 spec fn Colony.keeps_out(self, name: Name, square: Square) -> Bool {
-  any lodger in @lodgers { lodger.room.has(square) and not @may_weave_in(lodger, name) }
+  any lodger in @lodgers {
+    lodger.room.has(square) and not @may_weave_in_spec(lodger, name)
+  }
 }
 
 // Every peck comes from here. A bird is checked at the square where it starts a blade, at each one
@@ -46,7 +48,7 @@ fn Colony.check_not_pecked(self, name: Name, square: Square) {
   claim fails == @keeps_out(name, square)
 
   // Shares are slow to count, so the room is tested first.
-  if @lodgers.any(lodger => lodger.room.has(square) and not @lets_in(lodger, name)) {
+  if @lodgers.any(lodger => lodger.room.has(square) and not @may_weave_in(lodger, name)) {
     fail Refusal.pecked_at(square)
   }
 }

@@ -8,10 +8,10 @@ pub fn Fall.is_harmless(self) -> Bool { @others.is_empty() and @homeless.is_empt
 
 // The strand may have been renewed since it was shown.
 spec fn Fall.shows(self, strand: Strand) -> Bool {
-  any other in @others { other.lies_like(strand) }
+  any other in @others { other.lies_like_spec(strand) }
 }
 
-spec fn Fall.looks_like(self, other: Fall) -> Bool {
+spec fn Fall.looks_like_spec(self, other: Fall) -> Bool {
   @pulled == other.pulled
     and @homeless == other.homeless
     and @others.size == other.others.size
@@ -19,13 +19,13 @@ spec fn Fall.looks_like(self, other: Fall) -> Bool {
 }
 
 // A preview doesn't show how old a strand is, so renewing one doesn't spoil it.
-fn Fall.is_same_as(self, other: Fall) -> Bool {
-  claim result == @looks_like(other)
+fn Fall.looks_like(self, other: Fall) -> Bool {
+  claim result == @looks_like_spec(other)
 
   if @pulled != other.pulled or @homeless != other.homeless { return false }
   if @others.size != other.others.size { return false }
   for at, strand in @others {
-    if not strand.is_same_as(other.others[at]) { return false }
+    if not strand.lies_like(other.others[at]) { return false }
   }
 
   true
@@ -118,7 +118,7 @@ pub fn Colony.pull(edit self, name: Name, id: StrandId) -> Pull {
   // A warning is a tug, and is never the same as the one before. Nothing else counts as one.
   claim if succeeds and result is :warned(fall) {
     @shown_for(name, id) == fall
-      and not (shown is some(earlier) and earlier.looks_like(fall))
+      and not (shown is some(earlier) and earlier.looks_like_spec(fall))
       and @is_told_by(fall, @weave.without(id))
   } else {
     identical(@birds, old @birds)
@@ -132,7 +132,7 @@ pub fn Colony.pull(edit self, name: Name, id: StrandId) -> Pull {
   if not @weave.has(id) { fail Refusal.no_such_strand }
   after = @weave.without(id)
   fall = @fall_to(after, id)
-  was_shown = @bird(name).shown is some(preview) and preview.is_same_as(fall)
+  was_shown = @bird(name).shown is some(preview) and preview.looks_like(fall)
   if not fall.is_harmless() and not was_shown { return :warned(@tug(name, id)) }
 
   @tell_weavers(fall.others, except: name, "{name} pulls out strand {id}, which brings down")

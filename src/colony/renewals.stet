@@ -34,7 +34,7 @@ pub fn Colony.renew(edit self, name: Name, id: StrandId?) -> Strand {
 
   // **Dry grass takes no bend or wrap.**
   claim every strand in @weave.strands {
-    (old @weave.strands).has(strand) or @now < strand.dries_at or strand.suits_dry_grass()
+    (old @weave.strands).has(strand) or @now < strand.dries_at or strand.suits_dry_grass_spec()
   }
 
   // It's refused only for those, or for want of a strand, or of a free blade that's long enough.
@@ -46,7 +46,7 @@ pub fn Colony.renew(edit self, name: Name, id: StrandId?) -> Strand {
         strand.id == id
           and (strand.weaver == name or not (old self).is_here(strand.weaver))
           and blade.squares_left() >= strand.stitches.size
-          and (@now < blade.dries_at or strand.suits_dry_grass())
+          and (@now < blade.dries_at or strand.suits_dry_grass_spec())
           and (strand.weaver == name or strand.dries_at <= max(blade.dries_at, @now))
       })
 
@@ -57,9 +57,7 @@ pub fn Colony.renew(edit self, name: Name, id: StrandId?) -> Strand {
   strand = @weave.strands[at]
   if @is_guarded(strand, name) { fail Refusal.guarded_by(strand.weaver) }
   if blade.squares_left() < strand.stitches.size { fail Refusal.too_short_for(strand.id) }
-  if blade.is_dry(@now) and not strand.is_straight_and_loose() {
-    fail Refusal.too_dry_for(strand.id)
-  }
+  if blade.is_dry(@now) and not strand.suits_dry_grass() { fail Refusal.too_dry_for(strand.id) }
 
   if strand.weaver != name and not strand.is_dry(@now) and blade.dries_at < strand.dries_at {
     fail Refusal.dries_sooner_than(strand.weaver, strand.id)

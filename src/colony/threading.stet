@@ -121,12 +121,13 @@ fn Colony.release(edit self, name: Name, blade: Blade, tip: Twig?) -> Release {
 
   // It's refused exactly if the blade lies in a room that this bird may not weave in.
   claim succeeds == every lodger in old @lodgers {
-    (old self).may_weave_in(lodger, name)
+    (old self).may_weave_in_spec(lodger, name)
       or every stitch in blade.stitches { not lodger.room.has(stitch.square) }
   }
 
   claim every lodger in old @lodgers {
-    @lodgers.has(lodger) or (succeeds and result.stays and (old self).may_weave_in(lodger, name))
+    @lodgers.has(lodger)
+      or (succeeds and result.stays and (old self).may_weave_in_spec(lodger, name))
   }
 
   claim if fails { identical(self, old self) }
