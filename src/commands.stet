@@ -3,6 +3,7 @@ import ./colony { Colony, Name }
 import ./help
 import ./protocol { Command }
 import ./pulling
+import ./refusals
 import ./sights
 import ./strand { all_lie_on }
 import ./visitors { Visitor }
@@ -31,8 +32,8 @@ pub fn run(edit colony: Colony, name: Name, command: Command) -> Text {
     :tree => sights.whole_tree(colony)
     :strands => sights.strands_near(colony, name)
     :wind => sights.forecast(colony, name)
-    :tug(target) => pulling.tug(edit colony, name, target) catch e { weaving.explain_refusal(e) }
-    :pull(target) => pulling.pull(edit colony, name, target) catch e { weaving.explain_refusal(e) }
+    :tug(target) => pulling.tug(edit colony, name, target) catch e { refusals.explain(e) }
+    :pull(target) => pulling.pull(edit colony, name, target) catch e { refusals.explain(e) }
     :sing(none) => visitor_list()
     :sing(some(visitor)) => match colony.sing(name, visitor) {
       :no_ring =>
