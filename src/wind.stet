@@ -82,11 +82,8 @@ fn longest_bare_span(strand: Strand, weave: Weave) -> Int {
 // Returns what's left afterward. Each strand that goes loosens those that it crossed, so a careless
 // weave slides apart until only sound work remains.
 pub fn Wind.blow(self, weave: Weave, now: MonotonicTime) -> Weave {
-  // **The wind leaves nothing loose,** and adds nothing.
-  claim every strand in result.strands { grip_on(strand, result.strands) >= @force }
-  claim every strand in result.strands { weave.strands.has(strand) }
-
-  // **It takes only what's unsound,** however the sound work is tangled up with the rest.
+  // **The wind leaves nothing loose, and takes only what's unsound,** however the sound work is
+  // tangled up with the rest.
   claim @leaves(result.strands, weave.strands, now)
 
   // **It takes nothing from a tree that's green and tight throughout.**

@@ -88,7 +88,6 @@ pub fn Colony.blow(edit self) {
   claim old @forecast is some(next)
     and next.wind.leaves(@weave.strands, old @weave.strands, next.due)
     and @weave.strands == next.wind.blow(old @weave, next.due).strands
-    and every strand in @weave.strands { grip_on(strand, @weave.strands) >= next.wind.force }
 
   claim @forecast is none
 
