@@ -32,29 +32,37 @@
 - A bird is away from the moment that its connection drops, so anyone may then pull its grass.
 - A preview stops counting once what would fall has changed, so the next pull shows it afresh. Renewing a strand that would fall isn't such a change.
 - Pulling your own strand may bring down a neighbor's, who is then told.
+- To renew a strand, a blade needs as many squares as the strand has in the open air. It may dry sooner than a strand of your own would have.
+- A renewal doesn't move the bird, and makes no news. A refused one leaves the blade as it was.
 
 ### Rings and homes
 - The edge of the grid isn't a wall, and a wall between two closed spaces isn't thin.
+- In the 3 squares from a room to a crossing, a diagonal step counts as one.
 - A visitor refuses a ring that its wind would widen without opening, and says that the lining would be stripped.
 - An empty ring is nobody's, so anyone's blade in its room keeps visitors out.
 - A lodger stays until its room is opened, widened or woven into, however its walls age.
 - A builder who may weave inside gets no preview before turning out a lodger that way.
-- A blade that's too loose to stay is pecked too, if it's let go in a room where its bird may not weave. It stays in the beak.
+- `done` or `wrap` is pecked if any of the blade lies in a room where its bird may not weave, even if it's too loose to stay. The blade stays in the beak, and `back` and `drop` work.
 - Shares are counted as they are now, so a builder can raise its own by crossing the walls after the lodger has moved in.
 - A wrap on a twig beside a room adds nothing to a share, just as it doesn't line the room.
-- A returning bird with no strands left is greeted as a stranger, even if it may still weave in some lodger's room.
 
 ### Connections
 - A name is 1 to 16 letters, in any case. A line is at most 512 bytes, with no control characters.
+- A returning bird hears of its lodgers in the order that they moved in, and starts where its highest-numbered strand begins. One with no strands left is greeted as a stranger, even if it may still weave in some lodger's room.
 - The tree holds 200 connections, and one local address can take them all. One is closed after 30 minutes without a whole line, or if it has no name a minute after it arrives.
 - After a burst of 100 lines, a connection's lines are taken at 10 a second, whatever they hold. A bird that's 64 KB behind with its news misses some, and is told so.
-- Each exact address has its own chatter allowance, in IPv6 too.
+- News that's already waiting when a line is taken comes before that line's reply.
+- Each exact address has its own chatter allowance, in IPv6 too. News of play isn't chatter.
 - Chatter costs a piece even if no other bird is there to hear it. A `say` that's refused costs none, but is paced like any line.
 
-### Pauses, restarts and the disk
-- During a pause, grass ages as usual until a warning or a wind falls due. Visitors drop in by the clock.
-- Grass ages during the extra calm after a restart, so it may be dry for a wind that it would have been green for.
-- While the disk is slow or stalled, replies and news wait for it. The server only gives up when a write fails.
-- News that's already waiting when a line is taken comes before that line's reply.
+### Late winds
+- While a wind or its warning is overdue, as when the server is paused, no grass ages, and that time is never made up. Visitors, chatter and the limits on connections still go by the clock.
+- A warning that's late, or waits for the disk, gives the usual 30 seconds from when it can be sent. Grass ages in them, and `wind` counts down.
+- Each wind has one warning, so a bird that joins after it isn't sent it. A later pause or stall earns no more time, and nor does a bird that's slow to read.
+
+### Restarts and the disk
+- After a restart every bird is away, so blades and previews are gone, and chatter allowances are full. The first visitor drops in after 2 minutes.
+- The same wind is next, after the time that it had left, or 3 minutes if that's longer. Grass ages during that extra calm, so it may be dry for a wind that it would have been green for.
+- The tree is saved after each change, every 10 seconds and at a stop. While the disk is slow or stalled, replies and news wait for it. If a write fails, the server says why and exits with 1, having told no player of that change.
+- A server that refuses its data folder says so on standard error, before it listens. It first waits a second for another to let go of the folder, since one that was just killed may still hold it.
 - A data folder with no file named `tree` starts a bare tree, whatever else it holds.
-- A server waits a second for another to let go of the folder, since one that was just killed may still hold it.
